@@ -1,0 +1,3 @@
+# Every Grate You Clear
+
+A full-screen terminal game about a hillside town in a cloudburst. SPEC.md describes it.

@@ -1,0 +1,43 @@
+test "the plan and the relief line up" {
+  expect plan.size == height and plan.all(row => row.size == width)
+  for row, line in relief {
+    expect line.size == width
+    for column in 0..width {
+      expect (line[column] != ' ') == terrain[tile_at(column, row)].is_open
+    }
+  }
+}
+
+test "every open tile can be reached on foot" {
+  var reached = Set.of([open_tiles[0]]), frontier: List<Tile> = [open_tiles[0]]
+  while frontier.pop() is some(tile) {
+    for direction in Direction.all {
+      if neighbor(tile, direction) is some(next) and reached.add(next) { frontier.push(next) }
+    }
+  }
+
+  expect reached == Set.of(open_tiles)
+}
+
+test "doors and covers are on streets, and each grate is on the kind of site that it names" {
+  expect doorsteps.all(tile => terrain[tile] == :street)
+  expect covers.all(tile => terrain[tile] == :street)
+  for grate in grates {
+    has_way_down = Direction.all.any(direction => {
+      neighbor(grate.tile, direction) is some(next) and ground[next] < ground[grate.tile]
+    })
+
+    expect has_way_down == (grate.site == :slope)
+    expect (terrain[grate.tile] is :park | :lot) == (grate.site == :basin)
+  }
+}
+
+test "the edge of the map doesn't wrap" {
+  expect neighbor(tile_at(0, 2), :left) is none and neighbor(tile_at(27, 2), :right) is none
+  expect neighbor(tile_at(6, 2), :down) == tile_at(6, 3)
+}
+
+test "a park is entered by its gate, and not from the street" {
+  expect neighbor(tile_at(6, 3), :left) == tile_at(5, 3)
+  expect neighbor(tile_at(5, 2), :down) is none and neighbor(tile_at(2, 6), :down) is none
+}
