@@ -6,6 +6,7 @@ import io
 import screen_io { ScreenIo }
 import terminal
 import extra/term_ui as ui
+import ./shift { Shift }
 import ./view
 
 // Keep a hillside town's cellars dry through a cloudburst.
@@ -15,9 +16,11 @@ data Options is cli.Cli {}
 const time_to_stop = 5s
 
 // Takes over the terminal, runs the view until it ends, and then puts the terminal back.
-fn run_on_screen() -> ui.Ending {
+fn run_on_screen(edit shift: Shift) -> ui.Ending {
   (ending, received) = terminal.full_screen(time_to_stop, screen => with ScreenIo = screen.io() {
-    ui.run_without_undo((edit provider) => with ui.View = edit provider { view.show() })
+    ui.run(edit shift, (edit draft, edit provider) => with ui.View = edit provider {
+      view.show(edit draft)
+    })
   })
 
   // If a signal stopped the program, it exits by that signal once main has returned.
@@ -27,7 +30,10 @@ fn run_on_screen() -> ui.Ending {
 
 fn main() -> u8 {
   _ = cli.read<Options>("grate") catch e { return cli.report(e) }
-  ending = run_on_screen() catch e { return io.report(1, "grate: can't use the terminal: {e}") }
+  var shift = Shift.new()
+  ending = run_on_screen(edit shift) catch e {
+    return io.report(1, "grate: can't use the terminal: {e}")
+  }
 
   match ending {
     :quit => 0

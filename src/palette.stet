@@ -15,9 +15,22 @@ pub const roof: Color = :numbered(95)
 pub const plaster: Color = :numbered(180)
 pub const leaf: Color = :numbered(208)
 pub const stream: Color = :numbered(75)
+pub const foam: Color = :numbered(159)
+pub const alarm: Color = :numbered(203)
+pub const shallow: Color = :numbered(24)
+pub const pond: Color = :numbered(26)
 pub const deep: Color = :numbered(19)
 pub const foliage: [Color; 3] = [:numbered(94), :numbered(130), :numbered(58)]
 
 pub fn ink(color: Color, background: Color = night, bold: Bool = false) -> Style {
   Style { color, background, bold }
+}
+
+const bars = [" ", "▁", "▂", "▃", "▄", "▅", "▆", "▇", "█"]
+
+// One cell of a bar chart. Any amount above zero shows.
+pub fn bar(amount: Size, full: Size) -> Str {
+  require amount <= full and full > 0
+
+  bars[(amount * 8).ceil_div(full)]
 }

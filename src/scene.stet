@@ -1,16 +1,19 @@
 // Draws the town. A tile is two columns wide, which makes it about square.
-import extra/tui { Color, Frame, Style }
+import extra/tui { Frame, Style }
+import ./flood
 import ./palette { ink }
+import ./shift { Shift }
+import ./weather
 import ./town { Direction, Tile }
 
 pub const columns = town.width * 2
 pub const rows = town.height
 
-pub fn draw() -> Frame {
+pub fn draw(shift: Shift) -> Frame {
   var frame = Frame.new((columns, rows))
-  for tile in 0..town.tile_count { draw_terrain(edit frame, tile) }
+  for tile in 0..town.tile_count { draw_tile(edit frame, shift, tile) }
   draw_street_names(edit frame)
-  for doorstep in town.doorsteps { draw_house(edit frame, doorstep) }
+  for house in 0..town.house_count { draw_house(edit frame, shift, house) }
   for grate in 0..town.grate_count { draw_grate(edit frame, grate) }
   for cover in 0..town.cover_count { draw_cover(edit frame, cover) }
   frame
@@ -23,19 +26,60 @@ fn put(edit frame: Frame, tile: Tile, text: Str, style: Style) {
 // A number that's fixed for each tile and looks random, for scattering details.
 fn speckle(tile: Tile) -> Int { tile * tile * 31 % 97 }
 
-fn draw_terrain(edit frame: Frame, tile: Tile) {
-  (text, style) = match town.terrain[tile] {
-    :street | :lane => (slope_mark(tile), ink(palette.faint, palette.asphalt))
+// Water this deep is drawn as a stream, and then as a pond.
+const stream_depth = 4
+const pond_depth = 50
+
+fn draw_tile(edit frame: Frame, shift: Shift, tile: Tile) {
+  depth = shift.flood.streets[tile]
+  (text, style) = if depth >= pond_depth {
+    pond_look(shift, tile)
+  } else if depth >= stream_depth and slope(tile) is some(direction) {
+    stream_look(shift, tile, direction)
+  } else {
+    dry_look(shift, tile)
+  }
+
+  put(edit frame, tile, fence_mark(tile) else text, style)
+}
+
+fn pond_look(shift: Shift, tile: Tile) -> (Str, Style) {
+  depth = shift.flood.streets[tile]
+  ripples = (speckle(tile) + shift.beat / 3) % 2 == 0
+  if depth > flood.sill_height { return ("≈≈", ink(palette.foam, palette.deep)) }
+  if depth > flood.sill_height / 2 { return ("~~", ink(palette.foam, palette.pond)) }
+  (if ripples { "~ " } else { " ~" }, ink(palette.stream, palette.shallow))
+}
+
+// A bright crest travels down the stream, so that it's seen to run.
+fn stream_look(shift: Shift, tile: Tile, direction: Direction) -> (Str, Style) {
+  along = town.column_of(tile) * direction.columns + town.row_of(tile) * direction.rows
+  color = if (along - shift.beat).floor_mod(4) == 0 { palette.foam } else { palette.stream }
+  is_torrent = shift.flood.streets[tile] >= 4 * stream_depth
+  (arrow(direction), ink(color, if is_torrent { palette.shallow } else { palette.asphalt }))
+}
+
+fn dry_look(shift: Shift, tile: Tile) -> (Str, Style) {
+  match town.terrain[tile] {
+    :street | :lane => (slope(tile).map(arrow) else "  ", ink(palette.faint, palette.asphalt))
     :park => (if speckle(tile) % 3 == 0 { "\" " } else { " ." }, ink(palette.sprout, palette.grass))
     :lot => ("╷ ", ink(palette.faint, palette.concrete))
     :gate => ("==", ink(palette.chalk, palette.concrete))
     :tree => ("♣ ", ink(palette.foliage[speckle(tile) % 3], palette.garden))
-    :garden | :roof | :door | :window => ("  ", ink(palette.faint, palette.garden))
+    :garden | :roof | :door | :window =>
+      (raindrop(shift, tile), ink(palette.shallow, palette.garden))
     :wall => ("┴┬", ink(palette.asphalt, palette.garden))
-    :river => (if speckle(tile) % 4 == 0 { "~ " } else { "  " }, ink(palette.stream, palette.deep))
+    :river => {
+      has_wave = speckle((tile + shift.beat / 4) % town.tile_count) % 4 == 0
+      (if has_wave { "~ " } else { "  " }, ink(palette.stream, palette.deep))
+    }
   }
+}
 
-  put(edit frame, tile, fence_mark(tile) else text, style)
+// Drops fall a row each beat, and more thickly the harder it rains.
+fn raindrop(shift: Shift, tile: Tile) -> Str {
+  origin = (tile - shift.beat * town.width).floor_mod(town.tile_count)
+  if speckle(origin) * 6 < weather.rainfall(shift.beat) { " ╎" } else { "  " }
 }
 
 // The low wall along the top and the bottom of a park or a lot.
@@ -45,15 +89,12 @@ fn fence_mark(tile: Tile) -> Str? {
   if town.terrain[tile + town.width] == :street { "▁▁" } else { none }
 }
 
-// An arrow that points downhill, or nothing on level ground.
-fn slope_mark(tile: Tile) -> Str {
-  for direction in Direction.all {
-    if town.neighbor(tile, direction) is some(next) and town.ground[next] < town.ground[tile] {
-      return arrow(direction)
-    }
-  }
-
-  "  "
+// Which way is downhill, or none on level ground.
+fn slope(tile: Tile) -> Direction? {
+  if not town.terrain[tile] is :street | :lane { return none }
+  Direction.all.first_where(direction => {
+    town.neighbor(tile, direction) is some(next) and town.ground[next] < town.ground[tile]
+  })
 }
 
 table arrow(direction: Direction) -> Str {
@@ -72,9 +113,19 @@ fn draw_street_names(edit frame: Frame) {
   }
 }
 
-fn draw_house(edit frame: Frame, doorstep: Tile) {
-  put(edit frame, doorstep - 2 * town.width, "▟██▙", ink(palette.roof, palette.garden))
-  put(edit frame, doorstep - town.width, "▐∩□▌", Style { ..ink(palette.plaster, palette.garden) })
+// A wet cellar shows as a gauge in place of the door, and the roof flashes while water gets in.
+fn draw_house(edit frame: Frame, shift: Shift, house: Size) {
+  doorstep = town.doorsteps[house]
+  cellar = shift.flood.cellars[house]
+  is_flooding = shift.flood.streets[doorstep] > flood.sill_height
+  roof = if is_flooding and shift.beat % 4 < 2 { palette.alarm } else { palette.roof }
+  put(edit frame, doorstep - 2 * town.width, "▟██▙", ink(roof, palette.garden))
+  put(edit frame, doorstep - town.width, "▐∩□▌", ink(palette.plaster, palette.garden))
+  if cellar > 0 {
+    gauge = palette.bar(cellar, flood.cellar_capacity).repeat(2)
+    column = town.column_of(doorstep) * 2 + 1
+    frame.put(column, town.row_of(doorstep) - 1, gauge, ink(palette.stream, palette.garden))
+  }
 }
 
 fn draw_grate(edit frame: Frame, grate: town.GrateId) {

@@ -136,6 +136,8 @@ fn read_ground(tile: Tile) -> Int {
 
 pub const open_tiles: List<Tile> = tiles_where(kind => kind.is_open)
 
+pub const house_count = 17
+
 // The street tile in front of each house's door, from which water gets into its cellar.
 pub const doorsteps: List<Tile> = tiles_where(kind => kind == :door).map(door => Tile(door + width))
 

@@ -20,7 +20,7 @@ test "every open tile can be reached on foot" {
 }
 
 test "doors and covers are on streets, and each grate is on the kind of site that it names" {
-  expect doorsteps.all(tile => terrain[tile] == :street)
+  expect doorsteps.size == house_count and doorsteps.all(tile => terrain[tile] == :street)
   expect covers.all(tile => terrain[tile] == :street)
   for grate in grates {
     has_way_down = Direction.all.any(direction => {

@@ -1,0 +1,38 @@
+// How hard it rains at each moment of a storm. Time is counted in beats.
+
+pub const beat_time = 160ms
+
+// The rain is a line through these points, each a beat and the units that fall on the town in it:
+// a drizzle to learn the pipes in, and then three cloudbursts, each worse than the last.
+const rain_points = [
+  (0, 20),
+  (220, 40),
+  (300, 150),
+  (380, 150),
+  (440, 30),
+  (580, 30),
+  (660, 190),
+  (760, 190),
+  (820, 30),
+  (980, 30),
+  (1060, 230),
+  (1170, 230),
+  (1260, 20),
+  (1300, 0),
+]
+
+// The storm ends a little after the rain, once the streets have had time to run off.
+pub const storm_beats = 1350
+
+pub fn rainfall(beat: Size) -> Size {
+  next = rain_points.find_where(point => point.0 > beat) else return 0
+  (start, from) = rain_points[next - 1]
+  (end, to) = rain_points[next]
+  from + (to - from) * (beat - start) / (end - start)
+}
+
+test "the rain follows its points, and has stopped before the storm ends" {
+  for (beat, units) in rain_points { expect rainfall(beat) == units }
+  expect rainfall(110) == 30
+  expect rainfall(storm_beats - 1) == 0
+}
