@@ -190,7 +190,7 @@ pub const covers: [Tile; cover_count] = [
   tile_at(1, 12),
   tile_at(15, 12),
   tile_at(26, 12),
-  tile_at(14, 17),
+  tile_at(7, 17),
   tile_at(21, 17),
 ]
 
