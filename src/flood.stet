@@ -1,5 +1,6 @@
 // Where all the rain is, and how it moves in one beat. No other module can add or move a unit.
-import ./town { Tile }
+import ./network { Network }
+import ./town { CoverId, Tile }
 
 pub type Units = Size
 
@@ -8,19 +9,46 @@ pub const sill_height = 2 * town.step_height
 pub const cellar_capacity = 500
 const max_seep = 3
 
-// `streets` has the water on each tile, which includes the parks and the parking lots.
+pub type ByTile = [Units; town.tile_count]
+pub type ByGrate = [Units; town.grate_count]
+pub type ByCover = [Units; town.cover_count]
+pub type ByHouse = [Units; town.house_count]
+
 pub type Flood {
+  pub readonly network: Network,
   pub readonly fallen: Units = 0,
-  pub readonly streets: [Units; town.tile_count] = [0; town.tile_count],
-  pub readonly cellars: [Units; town.house_count] = [0; town.house_count],
+
+  // The four places where rain can be. The streets include the parks and the parking lots.
+  pub readonly streets: ByTile = [0; town.tile_count],
+  pub readonly pipes: ByCover = [0; town.cover_count],
+  pub readonly cellars: ByHouse = [0; town.house_count],
+  pub readonly river: Units = 0,
+
+  // What went down each grate in the last beat, and what burst from each manhole.
+  pub readonly swallowed: ByGrate = [0; town.grate_count],
+  pub readonly spouts: ByCover = [0; town.cover_count],
 }
   // No rain goes missing, and none appears.
-  claim @fallen == @streets.sum() + @cellars.sum()
+  claim @fallen == @streets.sum() + @pipes.sum() + @cellars.sum() + @river
 
-pub fn Flood.new() -> Flood { Flood {} }
+  // A pipe never keeps more than it can hold, and one that has just burst is still brim full.
+  claim every cover in 0..town.cover_count {
+    @pipes[cover] <= @network.pipes[cover].capacity
+      and (@spouts[cover] == 0 or @pipes[cover] == @network.pipes[cover].capacity)
+  }
 
-pub fn Flood.advance(edit self, rain: Units) {
+  claim every method { @network == old @network }
+
+pub fn Flood.new(network: Network) -> Flood { Flood { network } }
+
+// `intakes` is the most that each grate can swallow in this beat.
+pub fn Flood.advance(edit self, rain: Units, intakes: ByGrate) {
   claim @fallen == old @fallen + rain
+
+  // The spouts are the only water that comes back up.
+  claim @pipes.sum() + @river == (old @pipes).sum() + old @river + @swallowed.sum() - @spouts.sum()
+  claim @river >= old @river
+  claim every grate in 0..town.grate_count { @swallowed[grate] <= intakes[grate] }
 
   rain_on(edit @streets, @fallen, rain)
   @fallen += rain
@@ -28,7 +56,20 @@ pub fn Flood.advance(edit self, rain: Units) {
   // Twice, so that a lane can carry a cloudburst without backing up.
   run_downhill(edit @streets)
   run_downhill(edit @streets)
+
+  @swallowed = swallow(@network, intakes, edit @streets, edit @pipes)
+  @river += carry(@network, edit @pipes)
+  @spouts = burst(@network, edit @pipes, edit @streets)
   seep(edit @streets, edit @cellars)
+}
+
+// How hard a pipe is working, as its cover shows.
+pub type Strain = quiet | rattling | bursting
+
+// A cover rattles once its pipe is over half full.
+pub fn Flood.strain(self, cover: CoverId) -> Strain {
+  if @spouts[cover] > 0 { return :bursting }
+  if 2 * @pipes[cover] > @network.pipes[cover].capacity { :rattling } else { :quiet }
 }
 
 // The tiles that take turns to get a unit of rain. A street is listed more often than a basin,
@@ -36,7 +77,7 @@ pub fn Flood.advance(edit self, rain: Units) {
 const catchment: List<Tile> = town.open_tiles + shedding_tiles + shedding_tiles
 const shedding_tiles: List<Tile> = town.open_tiles.filter(tile => not town.terrain[tile].is_basin())
 
-fn rain_on(edit streets: [Units; town.tile_count], fallen_before: Units, rain: Units) {
+fn rain_on(edit streets: ByTile, fallen_before: Units, rain: Units) {
   claim streets.sum() == (old streets).sum() + rain
 
   for unit in 0..rain {
@@ -51,7 +92,7 @@ const crossings: List<(Tile, Tile)> = town.open_tiles.flat_map(tile => {
 
 // Every amount is worked out from the depths at the start, so that water is no faster in the
 // direction in which the crossings are listed.
-fn run_downhill(edit streets: [Units; town.tile_count]) {
+fn run_downhill(edit streets: ByTile) {
   claim streets.sum() == (old streets).sum()
 
   depths = copy streets
@@ -75,7 +116,71 @@ fn outflow(ground: Int, depth: Units, next_ground: Int, next_depth: Units) -> Un
   if drop <= 0 { 0 } else { min(drop / 4, depth.ceil_div(2)) }
 }
 
-fn seep(edit streets: [Units; town.tile_count], edit cellars: [Units; town.house_count]) {
+// Returns what each grate took. A grate doesn't care how full its pipe is, which is the trouble.
+fn swallow(
+  network: Network,
+  intakes: ByGrate,
+  edit streets: ByTile,
+  edit pipes: ByCover,
+) -> ByGrate {
+  claim streets.sum() == (old streets).sum() - result.sum()
+  claim pipes.sum() == (old pipes).sum() + result.sum()
+  claim every grate in 0..town.grate_count { result[grate] <= intakes[grate] }
+
+  var swallowed: ByGrate = [0; town.grate_count]
+  for grate in 0..town.grate_count {
+    tile = town.grates[grate].tile
+    amount = min(intakes[grate], streets[tile])
+    streets[tile] -= amount
+    pipes[network.feeds[grate]] += amount
+    swallowed[grate] += amount
+  }
+
+  swallowed
+}
+
+// Returns what reached the river. The lowest pipes go first, so water passes through one in a beat.
+fn carry(network: Network, edit pipes: ByCover) -> Units {
+  claim pipes.sum() == (old pipes).sum() - result
+
+  var to_river: Units = 0
+  for cover in reverse 0..town.cover_count {
+    amount = min(pipes[cover], network.pipes[cover].flow)
+    pipes[cover] -= amount
+    match network.pipes[cover].outlet {
+      :river => to_river += amount
+      :cover(next) => pipes[next] += amount
+    }
+  }
+
+  to_river
+}
+
+// Returns what came out of each manhole.
+fn burst(network: Network, edit pipes: ByCover, edit streets: ByTile) -> ByCover {
+  // A manhole bursts exactly when its pipe is overloaded, and only the excess comes out.
+  claim every cover in 0..town.cover_count {
+    result[cover] == max((old pipes)[cover] - network.pipes[cover].capacity, 0)
+      and pipes[cover] == (old pipes)[cover] - result[cover]
+  }
+
+  claim pipes.sum() == (old pipes).sum() - result.sum()
+  claim streets.sum() == (old streets).sum() + result.sum()
+
+  var spouts: ByCover = [0; town.cover_count]
+  for cover in 0..town.cover_count {
+    excess = pipes[cover] - network.pipes[cover].capacity
+    if excess > 0 {
+      pipes[cover] -= excess
+      streets[town.covers[cover]] += excess
+      spouts[cover] += excess
+    }
+  }
+
+  spouts
+}
+
+fn seep(edit streets: ByTile, edit cellars: ByHouse) {
   claim streets.sum() + cellars.sum() == (old streets).sum() + (old cellars).sum()
 
   for house in 0..town.house_count {

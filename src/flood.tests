@@ -1,5 +1,8 @@
-fn streets_with(tile: Tile, depth: Units) -> [Units; town.tile_count] {
-  var streets: [Units; town.tile_count] = [0; town.tile_count]
+import arrays
+import random
+
+fn streets_with(tile: Tile, depth: Units) -> ByTile {
+  var streets: ByTile = [0; town.tile_count]
   streets[tile] = depth
   streets
 }
@@ -8,11 +11,76 @@ fn in_basins(streets: [Units]) -> Int {
   town.open_tiles.sum(tile => if town.terrain[tile].is_basin() { streets[tile] } else { 0 })
 }
 
-test "all the rain is somewhere, and only on open ground" (showers: List<u8>) {
-  var flood = Flood.new()
-  for rain in showers { flood.advance(rain) }
+fn flood_for(seed: u32) -> Flood {
+  var rng = random.new(seed)
+  Flood.new(Network.new(edit rng))
+}
+
+const all_clear: ByGrate = [40; town.grate_count]
+const all_choked: ByGrate = [0; town.grate_count]
+
+data Shower { rain: u16, intakes: [u8; town.grate_count] }
+
+test "all the rain is somewhere, and only on open ground" (seed: u32, showers: List<Shower>) {
+  var flood = flood_for(seed)
+  for shower in showers {
+    flood.advance(shower.rain, arrays.map(shower.intakes, n => Units(n)))
+  }
+
   on_streets = town.open_tiles.sum(tile => flood.streets[tile])
-  expect on_streets + flood.cellars.sum() == showers.sum(rain => Int(rain))
+  elsewhere = flood.pipes.sum() + flood.cellars.sum() + flood.river
+  expect on_streets + elsewhere == showers.sum(shower => Int(shower.rain))
+}
+
+test "choked grates keep the pipes empty" {
+  var flood = flood_for(1)
+  for _ in 0..300 { flood.advance(200, all_choked) }
+  expect flood.pipes.sum() == 0 and flood.river == 0 and flood.cellars.sum() > 0
+}
+
+test "a drizzle goes to the river without a rattle" {
+  var flood = flood_for(u32(each(0..10)))
+  for _ in 0..300 {
+    flood.advance(20, all_clear)
+    for cover in 0..town.cover_count { expect flood.strain(cover) == :quiet }
+  }
+
+  expect flood.river > flood.fallen / 2 and flood.cellars.sum() == 0
+}
+
+test "clearing a ponded street's grate makes a manhole rattle, and then burst" {
+  var flood = flood_for(1), intakes = all_choked
+  for _ in 0..300 { flood.advance(200, intakes) }
+  chapel_end = 7  // In this network it feeds a small pipe under Market Street.
+  intakes[chapel_end] = 40
+  var strains = List<Strain>()
+  for _ in 0..60 {
+    flood.advance(0, intakes)
+    strains.push_unique(flood.strain(flood.network.feeds[chapel_end]))
+  }
+
+  expect strains == [:quiet, :rattling, :bursting]
+}
+
+test "a full pipe holds, and one more unit comes out at its own cover" {
+  network = flood_for(1).network
+  cover = each(0..town.cover_count)
+  extra = each(0, 1)
+  var pipes = arrays.map(network.pipes, pipe => pipe.capacity), streets = streets_with(0, 0)
+  pipes[cover] += extra
+  expect burst(network, edit pipes, edit streets).sum() == extra
+  expect streets == streets_with(town.covers[cover], extra)
+}
+
+test "a pipe passes its flow to its own outlet" {
+  network = flood_for(1).network
+  cover = each(0..town.cover_count)
+  pipe = network.pipes[cover]
+  var pipes: ByCover = [0; town.cover_count]
+  pipes[cover] = pipe.capacity
+  to_river = carry(network, edit pipes)
+  expect pipes[cover] == pipe.capacity - pipe.flow
+  expect (if pipe.outlet is :cover(next) { pipes[next] } else { to_river }) == pipe.flow
 }
 
 test "water from the top of Ridge Road runs past the park, and ends in the dip on Chapel Street" {
@@ -33,7 +101,7 @@ test "a pond comes to rest, nearly level" {
 
 test "a cellar takes only what's over the sill, until it's full" {
   doorstep = town.doorsteps[0]
-  var streets = streets_with(doorstep, sill_height + 4), cellars = Flood.new().cellars
+  var streets = streets_with(doorstep, sill_height + 4), cellars = flood_for(0).cellars
   for _ in 0..5 { seep(edit streets, edit cellars) }
   expect streets[doorstep] == sill_height and cellars[0] == 4 and cellars.sum() == 4
 

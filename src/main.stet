@@ -10,15 +10,22 @@ import ./shift { Shift }
 import ./view
 
 // Keep a hillside town's cellars dry through a cloudburst.
-data Options is cli.Cli {}
+data Options {
+  storm: shift.Seed?,  // the number of the storm to play, which is otherwise picked at random
+}
+
+Options is cli.Cli { storm as "--storm NUMBER" }
+
+// Random storms get short numbers, which are easy to pass on to a friend.
+const random_storms = 10_000
 
 // How long the program has to finish after a signal such as SIGTERM.
 const time_to_stop = 5s
 
 // Takes over the terminal, runs the view until it ends, and then puts the terminal back.
-fn run_on_screen(edit shift: Shift) -> ui.Ending {
+fn run_on_screen(edit current: Shift) -> ui.Ending {
   (ending, received) = terminal.full_screen(time_to_stop, screen => with ScreenIo = screen.io() {
-    ui.run(edit shift, (edit draft, edit provider) => with ui.View = edit provider {
+    ui.run(edit current, (edit draft, edit provider) => with ui.View = edit provider {
       view.show(edit draft)
     })
   })
@@ -29,9 +36,9 @@ fn run_on_screen(edit shift: Shift) -> ui.Ending {
 }
 
 fn main() -> u8 {
-  _ = cli.read<Options>("grate") catch e { return cli.report(e) }
-  var shift = Shift.new()
-  ending = run_on_screen(edit shift) catch e {
+  options = cli.read<Options>("grate") catch e { return cli.report(e) }
+  var current = Shift.new(options.storm else u32(Random.below(random_storms)))
+  ending = run_on_screen(edit current) catch e {
     return io.report(1, "grate: can't use the terminal: {e}")
   }
 

@@ -16,6 +16,7 @@ pub const plaster: Color = :numbered(180)
 pub const leaf: Color = :numbered(208)
 pub const stream: Color = :numbered(75)
 pub const foam: Color = :numbered(159)
+pub const warning: Color = :numbered(221)
 pub const alarm: Color = :numbered(203)
 pub const shallow: Color = :numbered(24)
 pub const pond: Color = :numbered(26)

@@ -15,7 +15,7 @@ pub fn draw(shift: Shift) -> Frame {
   draw_street_names(edit frame)
   for house in 0..town.house_count { draw_house(edit frame, shift, house) }
   for grate in 0..town.grate_count { draw_grate(edit frame, grate) }
-  for cover in 0..town.cover_count { draw_cover(edit frame, cover) }
+  for cover in 0..town.cover_count { draw_cover(edit frame, shift, cover) }
   frame
 }
 
@@ -133,7 +133,32 @@ fn draw_grate(edit frame: Frame, grate: town.GrateId) {
   put(edit frame, town.grates[grate].tile, "#{town.grate_label(grate)}", style)
 }
 
-fn draw_cover(edit frame: Frame, cover: town.CoverId) {
-  style = ink(palette.chalk, palette.asphalt, bold: true)
-  put(edit frame, town.covers[cover], "●{town.cover_label(cover)}", style)
+fn draw_cover(edit frame: Frame, shift: Shift, cover: town.CoverId) {
+  tile = town.covers[cover]
+  strain = shift.flood.strain(cover)
+  put(
+    edit frame,
+    tile,
+    "{cover_mark(strain, shift.beat)}{town.cover_label(cover)}",
+    cover_style(strain),
+  )
+  if strain == :bursting {
+    spray = if shift.beat % 2 == 0 { "°║°" } else { "\\║/" }
+    style = ink(palette.foam, palette.garden, bold: true)
+    frame.put(town.column_of(tile) * 2 - 1, town.row_of(tile) - 1, spray, style)
+  }
+}
+
+pub fn cover_mark(strain: flood.Strain, beat: Size) -> Str {
+  match strain {
+    :quiet => "●"
+    :rattling => if beat % 2 == 0 { "◐" } else { "◑" }
+    :bursting => "○"
+  }
+}
+
+pub table cover_style(strain: flood.Strain) -> Style {
+  :quiet    => ink(palette.chalk, palette.asphalt, bold: true)
+  :rattling => ink(palette.night, palette.warning, bold: true)
+  :bursting => ink(palette.night, palette.alarm, bold: true)
 }
