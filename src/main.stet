@@ -6,7 +6,8 @@ import io
 import screen_io { ScreenIo }
 import terminal
 import extra/term_ui as ui
-import ./shift { Shift }
+import ./app { App }
+import ./shift
 import ./view
 
 // Keep a hillside town's cellars dry through a cloudburst.
@@ -23,9 +24,9 @@ const random_storms = 10_000
 const time_to_stop = 5s
 
 // Takes over the terminal, runs the view until it ends, and then puts the terminal back.
-fn run_on_screen(edit current: Shift) -> ui.Ending {
+fn run_on_screen(edit app: App) -> ui.Ending {
   (ending, received) = terminal.full_screen(time_to_stop, screen => with ScreenIo = screen.io() {
-    ui.run(edit current, (edit draft, edit provider) => with ui.View = edit provider {
+    ui.run(edit app, (edit draft, edit provider) => with ui.View = edit provider {
       view.show(edit draft)
     })
   })
@@ -37,8 +38,8 @@ fn run_on_screen(edit current: Shift) -> ui.Ending {
 
 fn main() -> u8 {
   options = cli.read<Options>("grate") catch e { return cli.report(e) }
-  var current = Shift.new(options.storm else u32(Random.below(random_storms)))
-  ending = run_on_screen(edit current) catch e {
+  var app = App.new(options.storm else u32(Random.below(random_storms)))
+  ending = run_on_screen(edit app) catch e {
     return io.report(1, "grate: can't use the terminal: {e}")
   }
 

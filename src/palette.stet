@@ -14,6 +14,8 @@ pub const white: Color = :numbered(231)
 pub const roof: Color = :numbered(95)
 pub const plaster: Color = :numbered(180)
 pub const leaf: Color = :numbered(208)
+pub const mulch: Color = :numbered(52)
+pub const vest: Color = :numbered(118)
 pub const stream: Color = :numbered(75)
 pub const foam: Color = :numbered(159)
 pub const warning: Color = :numbered(221)

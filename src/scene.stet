@@ -2,7 +2,7 @@
 import extra/tui { Frame, Style }
 import ./flood
 import ./palette { ink }
-import ./shift { Shift }
+import ./shift { Leaves, Shift }
 import ./weather
 import ./town { Direction, Tile }
 
@@ -14,8 +14,9 @@ pub fn draw(shift: Shift) -> Frame {
   for tile in 0..town.tile_count { draw_tile(edit frame, shift, tile) }
   draw_street_names(edit frame)
   for house in 0..town.house_count { draw_house(edit frame, shift, house) }
-  for grate in 0..town.grate_count { draw_grate(edit frame, grate) }
+  for grate in 0..town.grate_count { draw_grate(edit frame, shift, grate) }
   for cover in 0..town.cover_count { draw_cover(edit frame, shift, cover) }
+  put(edit frame, shift.worker, "@", ink(palette.night, palette.vest, bold: true))
   frame
 }
 
@@ -128,9 +129,16 @@ fn draw_house(edit frame: Frame, shift: Shift, house: Size) {
   }
 }
 
-fn draw_grate(edit frame: Frame, grate: town.GrateId) {
-  style = ink(palette.white, palette.night, bold: true)
-  put(edit frame, town.grates[grate].tile, "#{town.grate_label(grate)}", style)
+fn draw_grate(edit frame: Frame, shift: Shift, grate: town.GrateId) {
+  (mark, style) = grate_look(shift.leaves[grate])
+  put(edit frame, town.grates[grate].tile, "{mark}{town.grate_label(grate)}", style)
+}
+
+pub table grate_look(leaves: Leaves) -> (Str, Style) {
+  0 => ("#", ink(palette.white, bold: true))
+  1 => ("░", ink(palette.plaster, bold: true))
+  2 => ("▒", ink(palette.leaf, bold: true))
+  3 => ("▓", ink(palette.leaf, palette.mulch, bold: true))
 }
 
 fn draw_cover(edit frame: Frame, shift: Shift, cover: town.CoverId) {

@@ -1,20 +1,73 @@
-// One storm, from the first drop to the last.
-import random
+// One storm, from the first drop to the last, and what the street worker does in it.
+import arrays
+import random { Rng }
 import ./flood { Flood }
 import ./network { Network }
-import ./town
+import ./town { Direction, GrateId, Tile }
 import ./weather
 
-// A storm's number decides its pipes.
+// A storm's number decides its pipes, and where its leaves fall.
 pub type Seed = u32
 
-const clear_intake = 40
+// The armfuls of leaves on a grate.
+pub const max_leaves = 3
+pub type Leaves = Int where 0 <= it <= max_leaves
 
-pub type Shift { pub readonly seed: Seed, pub readonly beat: Size = 0, pub readonly flood: Flood }
+// The most that a grate swallows in a beat.
+table intake(leaves: Leaves) -> Size {
+  0 => 40
+  1 => 18
+  2 => 7
+  3 => 0
+}
+
+// On average, an armful of leaves lands on one of the grates once in this many beats.
+const beats_per_gust = 20
+
+pub type Order = walk(Direction) | rake | pile
+
+// What came of an order.
+pub type Outcome =
+  | walked
+  | waded
+  | blocked
+  | raked(GrateId)
+  | piled(GrateId)
+  | already_clear(GrateId)
+  | already_choked(GrateId)
+  | no_grate
+
+fn beats_taken(outcome: Outcome) -> Size {
+  match outcome {
+    :walked => 1
+    :waded | :raked(_) | :piled(_) => 2
+    :blocked | :already_clear(_) | :already_choked(_) | :no_grate => 0
+  }
+}
+
+pub type Shift {
+  pub readonly seed: Seed,
+  pub readonly beat: Size = 0,
+  pub readonly flood: Flood,
+  pub readonly leaves: [Leaves; town.grate_count],
+  pub readonly worker: Tile = town.tile_at(10, 2),
+  busy_until: Size = 0,
+
+  // Only the wind draws on this, so the same leaves fall whatever the worker does.
+  wind: Rng,
+}
+  // The hidden network never changes during a storm.
+  claim every method { @flood.network == old @flood.network }
 
 pub fn Shift.new(seed: Seed) -> Shift {
   var rng = random.new(seed)
-  Shift { seed, flood: Flood.new(Network.new(edit rng)) }
+  network = Network.new(edit rng)
+  var leaves: [Leaves; town.grate_count] = [0; town.grate_count]
+  for id, grate in town.grates {
+    if grate.site != :basin { leaves[id] = rng.below(max_leaves) }
+  }
+
+  Shift { seed, flood: Flood.new(network), leaves, wind: rng }
 }
 
 pub fn Shift.is_over(self) -> Bool { @beat >= weather.storm_beats }
@@ -22,6 +75,55 @@ pub fn Shift.is_over(self) -> Bool { @beat >= weather.storm_beats }
 // Lets one beat pass.
 pub fn Shift.advance(edit self) {
   if @is_over() { return }
-  @flood.advance(weather.rainfall(@beat), [clear_intake; town.grate_count])
+  if @wind.below(beats_per_gust) == 0 {
+    grate = @wind.below(town.grate_count)
+    if @leaves[grate] < max_leaves { @leaves[grate] += 1 }
+  }
+
+  @flood.advance(weather.rainfall(@beat), arrays.map(@leaves, intake))
   @beat += 1
+}
+
+pub fn Shift.is_ready(self) -> Bool { @beat >= @busy_until and not @is_over() }
+
+// An order takes effect at once, and the worker is then busy for as long as it takes.
+pub fn Shift.obey(edit self, order: Order) -> Outcome {
+  require @is_ready()
+
+  outcome = match order {
+    :walk(direction) => @walk(direction)
+    :rake => @rake()
+    :pile => @pile()
+  }
+
+  @busy_until = @beat + beats_taken(outcome)
+  outcome
+}
+
+// The worker can reach the tile underfoot and the ones that are a step away.
+fn Shift.can_reach(self, tile: Tile) -> Bool {
+  tile == @worker or Direction.all.any(direction => town.neighbor(@worker, direction) == tile)
+}
+
+pub fn Shift.grate_in_reach(self) -> GrateId? {
+  GrateId(try town.grates.find_where(grate => @can_reach(grate.tile)))
+}
+
+fn Shift.walk(edit self, direction: Direction) -> Outcome {
+  @worker = town.neighbor(@worker, direction) else return :blocked
+  if @flood.streets[@worker] > flood.sill_height { :waded } else { :walked }
+}
+
+fn Shift.rake(edit self) -> Outcome {
+  grate = @grate_in_reach() else return :no_grate
+  if @leaves[grate] == 0 { return :already_clear(grate) }
+  @leaves[grate] -= 1
+  :raked(grate)
+}
+
+fn Shift.pile(edit self) -> Outcome {
+  grate = @grate_in_reach() else return :no_grate
+  if @leaves[grate] == max_leaves { return :already_choked(grate) }
+  @leaves[grate] += 1
+  :piled(grate)
 }

@@ -1,17 +1,56 @@
-fn screen_of(edit session: ui.Session, edit shift: Shift) -> Text {
-  session.render((edit provider) => with ui.View = edit provider { show(edit shift) }).text()
+type Player { app: App, session: ui.Session }
+
+fn Player.new() -> Player {
+  Player { app: App.new(1), session: ui.Session.new((80, 24)) }
 }
 
-test "the town is drawn with its streets, grates and covers" {
-  var session = ui.Session.new((80, 24)), shift = Shift.new(1)
-  text = screen_of(edit session, edit shift)
-  expect text.contains("Ridge Road") and text.contains("#p") and text.contains("●9")
+fn Player.screen(edit self) -> Text {
+  edit app = @app
+  @session.render((edit provider) => with ui.View = edit provider { show(edit app) }).text()
+}
+
+fn Player.wait(edit self, beats: Size) {
+  for _ in 0..beats {
+    _ = @screen()
+    @session.advance(weather.beat_time)
+  }
+
+  _ = @screen()
+}
+
+// Leaves time after each key for its order to be carried out.
+fn Player.press(edit self, keys: Str) {
+  for key in keys.chars {
+    @session.send_keys("{key}")
+    @wait(2)
+  }
+}
+
+test "the town is drawn with its streets, grates, covers and worker" {
+  var player = Player.new()
+  text = player.screen()
+  expect ["Ridge Road", "#p", "●9", "@"].all(part => text.contains(part))
 }
 
 test "the storm moves on by itself, and deep water shows" {
-  var session = ui.Session.new((80, 24)), shift = Shift.new(1)
-  expect not screen_of(edit session, edit shift).contains("≈")
-  for _ in 0..1150 { shift.advance() }
-  session.advance(weather.beat_time)
-  expect screen_of(edit session, edit shift).contains("≈") and shift.beat == 1151
+  var player = Player.new()
+  expect not player.screen().contains("≈")
+  for _ in 0..1150 { player.app.tick() }
+  player.wait(1)
+  expect player.screen().contains("≈") and player.app.shift.beat == 1151
+}
+
+test "arrows and letters both walk" {
+  var player = Player.new()
+  player.session.send_keys(each("\x1b[D", "a"))
+  player.wait(1)
+  expect player.app.shift.worker == town.tile_at(9, 2)
+}
+
+test "l piles leaves on a grate, and Space rakes them off" {
+  var player = Player.new()
+  player.press("ddllld")
+  expect player.screen().contains("Grate b, Ridge Road dip: choked.")
+  player.press("d   ")
+  expect player.screen().contains("#b")
 }

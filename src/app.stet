@@ -1,0 +1,31 @@
+// The state of the interface around a storm. It knows nothing about keys or drawing.
+import ./shift { Order, Outcome, Seed, Shift }
+
+// Enough for a few quick taps, and too few for the worker to run on after the player has stopped.
+const max_waiting = 3
+
+pub type App {
+  pub readonly shift: Shift,
+  pub readonly last_outcome: Outcome = :walked,
+  waiting: List<Order> = [],
+}
+
+pub fn App.new(seed: Seed) -> App { App { shift: Shift.new(seed) } }
+
+// A key that's held repeats faster than the worker walks, so a step isn't queued behind its twin.
+pub fn App.give(edit self, order: Order) {
+  is_repeat = order is :walk(_) and @waiting.last() == order
+  if not is_repeat and @waiting.size < max_waiting { @waiting.push(order) }
+  @work()
+}
+
+pub fn App.tick(edit self) {
+  @shift.advance()
+  @work()
+}
+
+fn App.work(edit self) {
+  while @shift.is_ready() and not @waiting.is_empty() {
+    @last_outcome = @shift.obey(@waiting.remove(0))
+  }
+}

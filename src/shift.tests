@@ -1,0 +1,69 @@
+const ridge_dip = 1
+
+fn shift_at(tile: Tile) -> Shift { Shift { ..Shift.new(1), worker: tile } }
+
+// Gives an order, and waits until it's done.
+fn Shift.finish(edit self, order: Order) -> Outcome {
+  outcome = @obey(order)
+  while not @is_ready() and not @is_over() { @advance() }
+  outcome
+}
+
+test "a step takes a beat, and walking into a garden takes none" {
+  var shift = shift_at(town.tile_at(10, 2))
+  expect shift.finish(:walk(:up)) == :blocked and shift.beat == 0
+  expect shift.finish(:walk(:right)) == :walked and shift.beat == 1
+  expect shift.worker == town.tile_at(11, 2)
+}
+
+test "wading takes twice as long" {
+  var shift = shift_at(town.tile_at(13, 2))
+  shift.leaves[ridge_dip] = max_leaves
+  for _ in 0..400 { shift.advance() }
+  expect shift.finish(:walk(:right)) == :waded and shift.beat == 402
+}
+
+test "leaves come off a grate and go back an armful at a time" {
+  var shift = shift_at(town.grates[ridge_dip].tile + each(-1, 0, 1))
+  shift.leaves[ridge_dip] = 1
+  expect shift.finish(:rake) == :raked(ridge_dip) and shift.leaves[ridge_dip] == 0
+  expect shift.finish(:rake) == :already_clear(ridge_dip)
+  for _ in 0..max_leaves { expect shift.finish(:pile) == :piled(ridge_dip) }
+  expect shift.finish(:pile) == :already_choked(ridge_dip)
+}
+
+test "a rake doesn't reach two tiles, or over a park's wall" {
+  var shift = shift_at(each(town.tile_at(11, 2), town.tile_at(2, 7)))
+  expect shift.obey(each(Order.rake, :pile)) == :no_grate
+}
+
+test "raking a choked grate empties its street" {
+  var shift = shift_at(town.grates[ridge_dip].tile)
+  shift.leaves[ridge_dip] = max_leaves
+  for _ in 0..440 { shift.advance() }
+  expect shift.flood.streets[shift.worker] > flood.sill_height
+  while shift.finish(:rake) is :raked(_) {}
+  for _ in 0..100 { shift.advance() }
+  expect shift.flood.streets[shift.worker] < 10
+}
+
+test "left alone, the grates choke, and nothing moves after the storm's end" {
+  var shift = Shift.new(1)
+  while not shift.is_over() { shift.advance() }
+  expect shift.leaves.count(leaves => leaves == max_leaves) > town.grate_count / 2
+  ended = copy shift
+  shift.advance()
+  expect shift.flood == ended.flood and shift.beat == ended.beat and not shift.is_ready()
+}
+
+test "the worker changes neither the pipes nor the weather" (seed: Seed, orders: List<Order>) {
+  var worked = Shift.new(seed), idle = Shift.new(seed)
+  for order in orders {
+    if worked.is_ready() { _ = worked.finish(order) }
+    expect town.terrain[worked.worker].is_open
+  }
+
+  while idle.beat < worked.beat { idle.advance() }
+  expect worked.flood.network == Shift.new(seed).flood.network
+  expect worked.flood.fallen == idle.flood.fallen and worked.wind.next() == idle.wind.next()
+}
