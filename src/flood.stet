@@ -9,6 +9,9 @@ pub const sill_height = 2 * town.step_height
 pub const cellar_capacity = 500
 const max_seep = 3
 
+// A sandbag raises its tile by this much, which is enough to turn a lane in at a gate.
+const sandbag_height = 5 * town.step_height
+
 pub type ByTile = [Units; town.tile_count]
 pub type ByGrate = [Units; town.grate_count]
 pub type ByCover = [Units; town.cover_count]
@@ -42,7 +45,7 @@ pub type Flood {
 pub fn Flood.new(network: Network) -> Flood { Flood { network } }
 
 // `intakes` is the most that each grate can swallow in this beat.
-pub fn Flood.advance(edit self, rain: Units, intakes: ByGrate) {
+pub fn Flood.advance(edit self, rain: Units, intakes: ByGrate, sandbags: [Tile]) {
   claim @fallen == old @fallen + rain
 
   // The spouts are the only water that comes back up.
@@ -53,9 +56,12 @@ pub fn Flood.advance(edit self, rain: Units, intakes: ByGrate) {
   rain_on(edit @streets, @fallen, rain)
   @fallen += rain
 
+  var ground = copy town.ground
+  for tile in sandbags { ground[tile] += sandbag_height }
+
   // Twice, so that a lane can carry a cloudburst without backing up.
-  run_downhill(edit @streets)
-  run_downhill(edit @streets)
+  run_downhill(ground, edit @streets)
+  run_downhill(ground, edit @streets)
 
   @swallowed = swallow(@network, intakes, edit @streets, edit @pipes)
   @river += carry(@network, edit @pipes)
@@ -92,14 +98,14 @@ const crossings: List<(Tile, Tile)> = town.open_tiles.flat_map(tile => {
 
 // Every amount is worked out from the depths at the start, so that water is no faster in the
 // direction in which the crossings are listed.
-fn run_downhill(edit streets: ByTile) {
+fn run_downhill(ground: [Int], edit streets: ByTile) {
   claim streets.sum() == (old streets).sum()
 
   depths = copy streets
   for (one, other) in crossings {
-    one_is_higher = town.ground[one] + depths[one] > town.ground[other] + depths[other]
+    one_is_higher = ground[one] + depths[one] > ground[other] + depths[other]
     (from, to) = if one_is_higher { (one, other) } else { (other, one) }
-    wanted = outflow(town.ground[from], depths[from], town.ground[to], depths[to])
+    wanted = outflow(ground[from], depths[from], ground[to], depths[to])
     amount = min(wanted, streets[from])
     streets[from] -= amount
     streets[to] += amount

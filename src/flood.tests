@@ -19,12 +19,12 @@ fn flood_for(seed: u32) -> Flood {
 const all_clear: ByGrate = [40; town.grate_count]
 const all_choked: ByGrate = [0; town.grate_count]
 
-data Shower { rain: u16, intakes: [u8; town.grate_count] }
+data Shower { rain: u16, intakes: [u8; town.grate_count], sandbags: List<Tile> }
 
 test "all the rain is somewhere, and only on open ground" (seed: u32, showers: List<Shower>) {
   var flood = flood_for(seed)
   for shower in showers {
-    flood.advance(shower.rain, arrays.map(shower.intakes, n => Units(n)))
+    flood.advance(shower.rain, arrays.map(shower.intakes, n => Units(n)), shower.sandbags)
   }
 
   on_streets = town.open_tiles.sum(tile => flood.streets[tile])
@@ -34,14 +34,14 @@ test "all the rain is somewhere, and only on open ground" (seed: u32, showers: L
 
 test "choked grates keep the pipes empty" {
   var flood = flood_for(1)
-  for _ in 0..300 { flood.advance(200, all_choked) }
+  for _ in 0..300 { flood.advance(200, all_choked, []) }
   expect flood.pipes.sum() == 0 and flood.river == 0 and flood.cellars.sum() > 0
 }
 
 test "a drizzle goes to the river without a rattle" {
   var flood = flood_for(u32(each(0..10)))
   for _ in 0..300 {
-    flood.advance(20, all_clear)
+    flood.advance(20, all_clear, [])
     for cover in 0..town.cover_count { expect flood.strain(cover) == :quiet }
   }
 
@@ -50,12 +50,12 @@ test "a drizzle goes to the river without a rattle" {
 
 test "clearing a ponded street's grate makes a manhole rattle, and then burst" {
   var flood = flood_for(1), intakes = all_choked
-  for _ in 0..300 { flood.advance(200, intakes) }
+  for _ in 0..300 { flood.advance(200, intakes, []) }
   chapel_end = 7  // In this network it feeds a small pipe under Market Street.
   intakes[chapel_end] = 40
   var strains = List<Strain>()
   for _ in 0..60 {
-    flood.advance(0, intakes)
+    flood.advance(0, intakes, [])
     strains.push_unique(flood.strain(flood.network.feeds[chapel_end]))
   }
 
@@ -85,16 +85,16 @@ test "a pipe passes its flow to its own outlet" {
 
 test "water from the top of Ridge Road runs past the park, and ends in the dip on Chapel Street" {
   var streets = streets_with(town.tile_at(0, 2), 200)
-  for _ in 0..200 { run_downhill(edit streets) }
+  for _ in 0..200 { run_downhill(town.ground, edit streets) }
   expect streets[town.tile_at(8, 7)..=town.tile_at(11, 7)].sum() == 200
   expect in_basins(streets) == 0
 }
 
 test "a pond comes to rest, nearly level" {
   var streets = streets_with(town.tile_at(2, 4), 1000)
-  for _ in 0..500 { run_downhill(edit streets) }
+  for _ in 0..500 { run_downhill(town.ground, edit streets) }
   rested = copy streets
-  run_downhill(edit streets)
+  run_downhill(town.ground, edit streets)
   expect streets == rested
   expect (streets[town.tile_at(0, 3)] - streets[town.tile_at(4, 6)]).abs() <= 21
 }
@@ -108,4 +108,23 @@ test "a cellar takes only what's over the sill, until it's full" {
   streets[doorstep] = 5000
   for _ in 0..500 { seep(edit streets, edit cellars) }
   expect cellars[0] == cellar_capacity
+}
+
+test "a sandbag below any gate turns its lane's water into the basin" {
+  gate = each(town.open_tiles.filter(tile => town.terrain[tile] == :gate))
+  lane = if town.terrain[gate + 1] == :lane { gate + 1 } else { gate - 1 }
+  var open = flood_for(1), dammed = flood_for(1)
+  for _ in 0..200 {
+    open.advance(150, all_choked, [])
+    dammed.advance(150, all_choked, [lane + town.width])
+  }
+
+  expect in_basins(dammed.streets) > in_basins(open.streets) + 1000
+}
+
+test "a sandbag on a doorstep keeps that cellar dry while its neighbor floods" {
+  var flood = flood_for(1)
+  for _ in 0..200 { flood.advance(150, all_choked, [town.tile_at(12, 2)]) }
+  expect town.doorsteps[1..=2] == [town.tile_at(12, 2), town.tile_at(14, 2)]
+  expect flood.cellars[1] == 0 and flood.cellars[2] > 0
 }

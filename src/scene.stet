@@ -9,6 +9,8 @@ import ./town { Direction, Tile }
 pub const columns = town.width * 2
 pub const rows = town.height
 
+pub const sandbag = "()"
+
 pub fn draw(shift: Shift) -> Frame {
   var frame = Frame.new((columns, rows))
   for tile in 0..town.tile_count { draw_tile(edit frame, shift, tile) }
@@ -16,6 +18,10 @@ pub fn draw(shift: Shift) -> Frame {
   for house in 0..town.house_count { draw_house(edit frame, shift, house) }
   for grate in 0..town.grate_count { draw_grate(edit frame, shift, grate) }
   for cover in 0..town.cover_count { draw_cover(edit frame, shift, cover) }
+  for tile in shift.sandbags {
+    put(edit frame, tile, sandbag, ink(palette.mulch, palette.sand))
+  }
+
   put(edit frame, shift.worker, "@", ink(palette.night, palette.vest, bold: true))
   frame
 }

@@ -24,7 +24,9 @@ table intake(leaves: Leaves) -> Size {
 // On average, an armful of leaves lands on one of the grates once in this many beats.
 const beats_per_gust = 20
 
-pub type Order = walk(Direction) | rake | pile
+pub const sandbag_count = 4
+
+pub type Order = walk(Direction) | rake | pile | sandbag
 
 // What came of an order.
 pub type Outcome =
@@ -36,12 +38,17 @@ pub type Outcome =
   | already_clear(GrateId)
   | already_choked(GrateId)
   | no_grate
+  | laid_sandbag
+  | lifted_sandbag
+  | no_sandbag
+  | on_ironwork
 
 fn beats_taken(outcome: Outcome) -> Size {
   match outcome {
     :walked => 1
     :waded | :raked(_) | :piled(_) => 2
-    :blocked | :already_clear(_) | :already_choked(_) | :no_grate => 0
+    :laid_sandbag | :lifted_sandbag => 3
+    :blocked | :already_clear(_) | :already_choked(_) | :no_grate | :no_sandbag | :on_ironwork => 0
   }
 }
 
@@ -51,6 +58,8 @@ pub type Shift {
   pub readonly flood: Flood,
   pub readonly leaves: [Leaves; town.grate_count],
   pub readonly worker: Tile = town.tile_at(10, 2),
+  pub readonly barrow: Size = sandbag_count,  // the sandbags that the worker has to hand
+  pub readonly sandbags: List<Tile> = [],     // where the others lie
   busy_until: Size = 0,
 
   // Only the wind draws on this, so the same leaves fall whatever the worker does.
@@ -58,6 +67,9 @@ pub type Shift {
 }
   // The hidden network never changes during a storm.
   claim every method { @flood.network == old @flood.network }
+
+  // No sandbag is lost or made.
+  claim @barrow + @sandbags.size == sandbag_count
 
 pub fn Shift.new(seed: Seed) -> Shift {
   var rng = random.new(seed)
@@ -80,7 +92,7 @@ pub fn Shift.advance(edit self) {
     if @leaves[grate] < max_leaves { @leaves[grate] += 1 }
   }
 
-  @flood.advance(weather.rainfall(@beat), arrays.map(@leaves, intake))
+  @flood.advance(weather.rainfall(@beat), arrays.map(@leaves, intake), @sandbags)
   @beat += 1
 }
 
@@ -94,6 +106,7 @@ pub fn Shift.obey(edit self, order: Order) -> Outcome {
     :walk(direction) => @walk(direction)
     :rake => @rake()
     :pile => @pile()
+    :sandbag => @move_sandbag()
   }
 
   @busy_until = @beat + beats_taken(outcome)
@@ -126,4 +139,23 @@ fn Shift.pile(edit self) -> Outcome {
   if @leaves[grate] == max_leaves { return :already_choked(grate) }
   @leaves[grate] += 1
   :piled(grate)
+}
+
+// Lifts the nearest sandbag that's within reach, or else lays one underfoot.
+fn Shift.move_sandbag(edit self) -> Outcome {
+  nearest = @sandbags.find(@worker) else @sandbags.find_where(tile => @can_reach(tile))
+  if nearest is some(index) {
+    _ = @sandbags.remove(index)
+    @barrow += 1
+    return :lifted_sandbag
+  }
+
+  if town.covers.has(@worker) or town.grates.any(grate => grate.tile == @worker) {
+    return :on_ironwork
+  }
+
+  if @barrow == 0 { return :no_sandbag }
+  @barrow -= 1
+  @sandbags.push(@worker)
+  :laid_sandbag
 }

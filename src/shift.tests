@@ -67,3 +67,24 @@ test "the worker changes neither the pipes nor the weather" (seed: Seed, orders:
   expect worked.flood.network == Shift.new(seed).flood.network
   expect worked.flood.fallen == idle.flood.fallen and worked.wind.next() == idle.wind.next()
 }
+
+test "sandbags run out, and can be lifted and laid again" {
+  var shift = Shift.new(1)
+  for row in [2, 7, 12, 17] {
+    shift.worker = town.tile_at(0, row)
+    expect shift.finish(:sandbag) == :laid_sandbag
+  }
+
+  shift.worker = town.tile_at(2, 17)
+  expect shift.finish(:sandbag) == :no_sandbag
+  _ = shift.finish(:walk(:left))
+  expect shift.finish(:sandbag) == :lifted_sandbag and shift.barrow == 1
+  expect shift.finish(:sandbag) == :laid_sandbag
+  expect shift.sandbags.last() == town.tile_at(1, 17)
+    and not shift.sandbags.has(town.tile_at(0, 17))
+}
+
+test "a sandbag can't go on a grate or a cover" {
+  var shift = shift_at(each(town.covers[0], town.grates[0].tile))
+  expect shift.obey(:sandbag) == :on_ironwork and shift.barrow == sandbag_count
+}

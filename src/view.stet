@@ -24,6 +24,7 @@ pub fn show(edit app: App) {
 
   if ui.is_pressed(:char(' ')) { app.give(:rake) }
   if ui.is_pressed(:char('l')) { app.give(:pile) }
+  if ui.is_pressed(:char('b')) { app.give(:sandbag) }
   if ui.is_pressed(:char('q')) { ui.quit() }
   ui.canvas((edit frame) => draw(edit frame, app))
 }

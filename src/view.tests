@@ -54,3 +54,11 @@ test "l piles leaves on a grate, and Space rakes them off" {
   player.press("d   ")
   expect player.screen().contains("#b")
 }
+
+test "b lays a sandbag, and lifts it again" {
+  var player = Player.new()
+  player.press("bd")
+  expect player.screen().contains("()@")
+  player.press("b")
+  expect not player.screen().contains("()")
+}

@@ -8,6 +8,10 @@ pub fn status(shift: Shift, outcome: Outcome) -> Text {
     :already_clear(grate) => "Grate {town.grate_label(grate)} is already clear."
     :already_choked(grate) => "Grate {town.grate_label(grate)} can't be choked any further."
     :no_grate => "There's no grate within reach."
+    :laid_sandbag => "You lay a sandbag. Water can't pass until it's deep."
+    :lifted_sandbag => "You heave the sandbag back onto your barrow."
+    :no_sandbag => "Your barrow is empty. Fetch a sandbag that you laid earlier."
+    :on_ironwork => "A sandbag won't sit on a grate or a cover."
   }
 }
 
@@ -15,7 +19,7 @@ fn surroundings(shift: Shift) -> Text {
   if shift.grate_in_reach() is some(grate) { return describe_grate(shift, grate) }
   match town.terrain[shift.worker] {
     :street => "{town.street_names[town.terrace_of(shift.worker)]}."
-    :lane => "A steep lane."
+    :lane => "A steep lane. A sandbag below a gate turns the water in at it."
     else => "Water can stand here without harm, if you pile leaves on the drain."
   }
 }
