@@ -26,6 +26,9 @@ pub fn App.tick(edit self) {
 
 fn App.work(edit self) {
   while @shift.is_ready() and not @waiting.is_empty() {
-    @last_outcome = @shift.obey(@waiting.remove(0))
+    // One key both rakes and listens. Which it means depends on where the worker has got to by now.
+    order = @waiting.remove(0)
+    means_listen = order == :rake and @shift.cover_in_reach() is not none
+    @last_outcome = @shift.obey(if means_listen { :listen } else { order })
   }
 }

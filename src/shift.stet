@@ -3,7 +3,8 @@ import arrays
 import random { Rng }
 import ./flood { Flood }
 import ./network { Network }
-import ./town { Direction, GrateId, Tile }
+import ./notebook { Finding, Notebook }
+import ./town { CoverId, Direction, GrateId, Tile }
 import ./weather
 
 // A storm's number decides its pipes, and where its leaves fall.
@@ -26,7 +27,7 @@ const beats_per_gust = 20
 
 pub const sandbag_count = 4
 
-pub type Order = walk(Direction) | rake | pile | sandbag
+pub type Order = walk(Direction) | rake | pile | sandbag | listen
 
 // What came of an order.
 pub type Outcome =
@@ -42,13 +43,21 @@ pub type Outcome =
   | lifted_sandbag
   | no_sandbag
   | on_ironwork
+  | knelt(CoverId)
+  | no_cover
 
 fn beats_taken(outcome: Outcome) -> Size {
   match outcome {
     :walked => 1
     :waded | :raked(_) | :piled(_) => 2
-    :laid_sandbag | :lifted_sandbag => 3
-    :blocked | :already_clear(_) | :already_choked(_) | :no_grate | :no_sandbag | :on_ironwork => 0
+    :laid_sandbag | :lifted_sandbag | :knelt(_) => 3
+    :blocked
+      | :already_clear(_)
+      | :already_choked(_)
+      | :no_grate
+      | :no_sandbag
+      | :on_ironwork
+      | :no_cover => 0
   }
 }
 
@@ -60,6 +69,9 @@ pub type Shift {
   pub readonly worker: Tile = town.tile_at(10, 2),
   pub readonly barrow: Size = sandbag_count,  // the sandbags that the worker has to hand
   pub readonly sandbags: List<Tile> = [],     // where the others lie
+  pub readonly notebook: Notebook = Notebook.new(),
+  pub readonly latest_finding: Finding? = none,
+  pub readonly listening_at: CoverId? = none,  // which lasts until the next order
   busy_until: Size = 0,
 
   // Only the wind draws on this, so the same leaves fall whatever the worker does.
@@ -70,6 +82,9 @@ pub type Shift {
 
   // No sandbag is lost or made.
   claim @barrow + @sandbags.size == sandbag_count
+
+  // The notebook never lies.
+  claim @notebook.is_true_of(@flood.network)
 
 pub fn Shift.new(seed: Seed) -> Shift {
   var rng = random.new(seed)
@@ -94,6 +109,11 @@ pub fn Shift.advance(edit self) {
 
   @flood.advance(weather.rainfall(@beat), arrays.map(@leaves, intake), @sandbags)
   @beat += 1
+
+  if @notebook.watch(@flood, @worker) is some(seen) { @latest_finding = seen }
+  if @listening_at is some(cover) and @notebook.listen(@flood, cover) is some(heard) {
+    @latest_finding = heard
+  }
 }
 
 pub fn Shift.is_ready(self) -> Bool { @beat >= @busy_until and not @is_over() }
@@ -102,11 +122,13 @@ pub fn Shift.is_ready(self) -> Bool { @beat >= @busy_until and not @is_over() }
 pub fn Shift.obey(edit self, order: Order) -> Outcome {
   require @is_ready()
 
+  @listening_at = none
   outcome = match order {
     :walk(direction) => @walk(direction)
     :rake => @rake()
     :pile => @pile()
     :sandbag => @move_sandbag()
+    :listen => @listen()
   }
 
   @busy_until = @beat + beats_taken(outcome)
@@ -120,6 +142,10 @@ fn Shift.can_reach(self, tile: Tile) -> Bool {
 
 pub fn Shift.grate_in_reach(self) -> GrateId? {
   GrateId(try town.grates.find_where(grate => @can_reach(grate.tile)))
+}
+
+pub fn Shift.cover_in_reach(self) -> CoverId? {
+  CoverId(try town.covers.find_where(tile => @can_reach(tile)))
 }
 
 fn Shift.walk(edit self, direction: Direction) -> Outcome {
@@ -158,4 +184,10 @@ fn Shift.move_sandbag(edit self) -> Outcome {
   @barrow -= 1
   @sandbags.push(@worker)
   :laid_sandbag
+}
+
+fn Shift.listen(edit self) -> Outcome {
+  cover = @cover_in_reach() else return :no_cover
+  @listening_at = cover
+  :knelt(cover)
 }

@@ -88,3 +88,22 @@ test "a sandbag can't go on a grate or a cover" {
   var shift = shift_at(each(town.covers[0], town.grates[0].tile))
   expect shift.obey(:sandbag) == :on_ironwork and shift.barrow == sandbag_count
 }
+
+test "the worker listens until the next order" {
+  var shift = shift_at(town.covers[0])
+  shift.leaves[ridge_dip] = 0
+  expect shift.finish(:listen) == :knelt(0) and shift.notebook.outlets[0] == :cover(2)
+  for _ in 0..30 { shift.advance() }
+  expect shift.latest_finding == :feed(ridge_dip, 0)
+  _ = shift.finish(:walk(:right))
+  expect shift.listening_at is none
+}
+
+// One key rakes and listens, so it must never be able to mean both.
+test "no tile is within reach of both a grate and a cover" {
+  var shift = Shift.new(1)
+  for tile in town.open_tiles {
+    shift.worker = tile
+    expect shift.grate_in_reach() is none or shift.cover_in_reach() is none
+  }
+}

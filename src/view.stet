@@ -32,4 +32,7 @@ pub fn show(edit app: App) {
 fn draw(edit frame: Frame, app: App) {
   frame.put_frame(0, 0, scene.draw(app.shift))
   frame.put(1, scene.rows, words.status(app.shift, app.last_outcome), ink(palette.chalk))
+  if app.shift.latest_finding is some(finding) {
+    frame.put(1, scene.rows + 1, words.describe_finding(finding), ink(palette.foam))
+  }
 }

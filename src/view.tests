@@ -62,3 +62,15 @@ test "b lays a sandbag, and lifts it again" {
   player.press("b")
   expect not player.screen().contains("()")
 }
+
+test "Space at a cover listens, and a grate then shows where it drains" {
+  var player = Player.new()
+  player.press("dd   ")
+  expect player.screen().contains("clear. It drains to ?")
+  player.press("aaa ")
+  player.wait(30)
+  expect player.screen().contains("You listen. The pipe is 0% full, and runs 1 → 3 → ?")
+  expect player.screen().contains("Noted: grate b feeds manhole 1.")
+  player.press("ddd")
+  expect player.screen().contains("It drains to 1 → 3 → ?")
+}

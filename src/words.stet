@@ -1,13 +1,16 @@
-// The line under the map, which says what the worker has just done or is standing by.
+// The lines under the map, which say what the worker has just done, is standing by and has found.
+import ./network { Outlet }
+import ./notebook { Finding, Notebook }
 import ./shift { Leaves, Outcome, Shift }
-import ./town { GrateId }
+import ./town { CoverId, GrateId }
 
 pub fn status(shift: Shift, outcome: Outcome) -> Text {
   match outcome {
     :walked | :waded | :blocked | :raked(_) | :piled(_) => surroundings(shift)
-    :already_clear(grate) => "Grate {town.grate_label(grate)} is already clear."
-    :already_choked(grate) => "Grate {town.grate_label(grate)} can't be choked any further."
+    :already_clear(grate) | :already_choked(grate) => describe_grate(shift, grate)
+    :knelt(cover) => describe_sound(shift, cover)
     :no_grate => "There's no grate within reach."
+    :no_cover => "There's no manhole cover within reach."
     :laid_sandbag => "You lay a sandbag. Water can't pass until it's deep."
     :lifted_sandbag => "You heave the sandbag back onto your barrow."
     :no_sandbag => "Your barrow is empty. Fetch a sandbag that you laid earlier."
@@ -17,6 +20,10 @@ pub fn status(shift: Shift, outcome: Outcome) -> Text {
 
 fn surroundings(shift: Shift) -> Text {
   if shift.grate_in_reach() is some(grate) { return describe_grate(shift, grate) }
+  if shift.cover_in_reach() is some(cover) {
+    return "Manhole {town.cover_label(cover)} is {shift.flood.strain(cover).name}. Press Space to listen."
+  }
+
   match town.terrain[shift.worker] {
     :street => "{town.street_names[town.terrace_of(shift.worker)]}."
     :lane => "A steep lane. A sandbag below a gate turns the water in at it."
@@ -25,7 +32,9 @@ fn surroundings(shift: Shift) -> Text {
 }
 
 fn describe_grate(shift: Shift, grate: GrateId) -> Text {
-  "Grate {town.grate_label(grate)}, {town.grates[grate].name}: {choking(shift.leaves[grate])}."
+  state = choking(shift.leaves[grate])
+  route = shift.notebook.feeds[grate].map(cover => describe_route(shift.notebook, cover)) else "?"
+  "Grate {town.grate_label(grate)}, {town.grates[grate].name}: {state}. It drains to {route}"
 }
 
 table choking(leaves: Leaves) -> Str {
@@ -33,4 +42,34 @@ table choking(leaves: Leaves) -> Str {
   1 => "leafy"
   2 => "a trickle"
   3 => "choked"
+}
+
+fn describe_sound(shift: Shift, cover: CoverId) -> Text {
+  percent = 100 * shift.flood.pipes[cover] / shift.flood.network.pipes[cover].capacity
+  "You listen. The pipe is {percent}% full, and runs {describe_route(shift.notebook, cover)}"
+}
+
+// For example, "2 → 4 → ?".
+fn describe_route(notebook: Notebook, first: CoverId) -> Text {
+  route = notebook.route_from(first)
+  end = outlet_label(notebook.outlets[route[route.size - 1]])
+  "{route.map(town.cover_label).join(" → ")} → {end}"
+}
+
+pub fn outlet_label(outlet: Outlet?) -> Text {
+  match outlet {
+    none => "?"
+    some(:river) => "river"
+    some(:cover(next)) => town.cover_label(next)
+  }
+}
+
+pub fn describe_finding(finding: Finding) -> Text {
+  match finding {
+    :feed(grate, cover) =>
+      "Noted: grate {town.grate_label(grate)} feeds manhole {town.cover_label(cover)}."
+    :outlet(cover, :river) => "Noted: manhole {town.cover_label(cover)} runs out to the river."
+    :outlet(cover, :cover(next)) =>
+      "Noted: manhole {town.cover_label(cover)} runs to manhole {town.cover_label(next)}."
+  }
 }
