@@ -1,6 +1,6 @@
 // The game's colors, from the 256 that nearly every terminal has. Each thing also has a shape of
 // its own, so the game can be played with no color.
-import extra/tui { Color, Style }
+import extra/tui { Color, Frame, Style }
 
 pub const night: Color = :numbered(233)
 pub const garden: Color = :numbered(234)
@@ -28,6 +28,14 @@ pub const foliage: [Color; 3] = [:numbered(94), :numbered(130), :numbered(58)]
 
 pub fn ink(color: Color, background: Color = night, bold: Bool = false) -> Style {
   Style { color, background, bold }
+}
+
+// Filled with the night's color, so that the game looks the same on a light terminal.
+pub fn blank_frame(columns: Size, rows: Size) -> Frame {
+  var frame = Frame.new((columns, rows))
+  blanks = " ".repeat(columns)
+  for row in 0..rows { frame.put(0, row, blanks, ink(chalk)) }
+  frame
 }
 
 const bars = [" ", "▁", "▂", "▃", "▄", "▅", "▆", "▇", "█"]

@@ -3,6 +3,7 @@ import extra/term_ui as ui
 import extra/tui { Frame, Key }
 import ./app { App }
 import ./palette { ink }
+import ./panel
 import ./scene
 import ./town { Direction }
 import ./weather
@@ -31,6 +32,7 @@ pub fn show(edit app: App) {
 
 fn draw(edit frame: Frame, app: App) {
   frame.put_frame(0, 0, scene.draw(app.shift))
+  frame.put_frame(scene.columns + 1, 0, panel.draw(app.shift))
   frame.put(1, scene.rows, words.status(app.shift, app.last_outcome), ink(palette.chalk))
   if app.shift.latest_finding is some(finding) {
     frame.put(1, scene.rows + 1, words.describe_finding(finding), ink(palette.foam))

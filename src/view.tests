@@ -60,7 +60,7 @@ test "b lays a sandbag, and lifts it again" {
   player.press("bd")
   expect player.screen().contains("()@")
   player.press("b")
-  expect not player.screen().contains("()")
+  expect not player.screen().contains("()@") and player.screen().contains("Sandbags       ()()()()")
 }
 
 test "Space at a cover listens, and a grate then shows where it drains" {

@@ -21,6 +21,8 @@ const rain_points = [
   (1300, 0),
 ]
 
+pub const heaviest_rain: Size = rain_points.map(point => point.1).max() else 0
+
 // The storm ends a little after the rain, once the streets have had time to run off.
 pub const storm_beats = 1350
 

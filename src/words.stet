@@ -3,6 +3,7 @@ import ./network { Outlet }
 import ./notebook { Finding, Notebook }
 import ./shift { Leaves, Outcome, Shift }
 import ./town { CoverId, GrateId }
+import ./weather
 
 pub fn status(shift: Shift, outcome: Outcome) -> Text {
   match outcome {
@@ -73,3 +74,11 @@ pub fn describe_finding(finding: Finding) -> Text {
       "Noted: manhole {town.cover_label(cover)} runs to manhole {town.cover_label(next)}."
   }
 }
+
+// A number of beats as minutes and seconds, rounded up so that 0:00 is the end.
+pub fn clock(beats: Size) -> Text {
+  seconds = (weather.beat_time * beats).ms().ceil_div(1000)
+  "{seconds / 60}:{(seconds % 60).zero_pad(2)}"
+}
+
+expect clock(0) == "0:00" and clock(1) == "0:01" and clock(400) == "1:04"
