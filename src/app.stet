@@ -7,6 +7,7 @@ const max_waiting = 3
 pub type App {
   pub readonly shift: Shift,
   pub readonly last_outcome: Outcome = :walked,
+  pub shows_pipes: Bool = false,
   waiting: List<Order> = [],
 }
 

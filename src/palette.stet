@@ -16,6 +16,7 @@ pub const plaster: Color = :numbered(180)
 pub const leaf: Color = :numbered(208)
 pub const mulch: Color = :numbered(52)
 pub const sand: Color = :numbered(223)
+pub const pipe: Color = :numbered(213)
 pub const vest: Color = :numbered(118)
 pub const stream: Color = :numbered(75)
 pub const foam: Color = :numbered(159)

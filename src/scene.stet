@@ -2,6 +2,7 @@
 import extra/tui { Frame, Style }
 import ./flood
 import ./palette { ink }
+import ./pipe_map
 import ./shift { Leaves, Shift }
 import ./weather
 import ./town { Direction, Tile }
@@ -11,11 +12,18 @@ pub const rows = town.height
 
 pub const sandbag = "()"
 
-pub fn draw(shift: Shift) -> Frame {
+// Standing at a grate shows its known route, even when the other pipes aren't shown.
+pub fn draw(shift: Shift, shows_pipes: Bool) -> Frame {
   var frame = Frame.new((columns, rows))
   for tile in 0..town.tile_count { draw_tile(edit frame, shift, tile) }
   draw_street_names(edit frame)
   for house in 0..town.house_count { draw_house(edit frame, shift, house) }
+  if shows_pipes {
+    pipe_map.draw_all(edit frame, shift.notebook)
+  } else if shift.grate_in_reach() is some(grate) {
+    pipe_map.draw_route(edit frame, shift.notebook, grate)
+  }
+
   for grate in 0..town.grate_count { draw_grate(edit frame, shift, grate) }
   for cover in 0..town.cover_count { draw_cover(edit frame, shift, cover) }
   for tile in shift.sandbags {

@@ -26,12 +26,13 @@ pub fn show(edit app: App) {
   if ui.is_pressed(:char(' ')) { app.give(:rake) }
   if ui.is_pressed(:char('l')) { app.give(:pile) }
   if ui.is_pressed(:char('b')) { app.give(:sandbag) }
+  if ui.is_pressed(:char('m')) { app.shows_pipes = not app.shows_pipes }
   if ui.is_pressed(:char('q')) { ui.quit() }
   ui.canvas((edit frame) => draw(edit frame, app))
 }
 
 fn draw(edit frame: Frame, app: App) {
-  frame.put_frame(0, 0, scene.draw(app.shift))
+  frame.put_frame(0, 0, scene.draw(app.shift, app.shows_pipes))
   frame.put_frame(scene.columns + 1, 0, panel.draw(app.shift))
   frame.put(1, scene.rows, words.status(app.shift, app.last_outcome), ink(palette.chalk))
   if app.shift.latest_finding is some(finding) {

@@ -74,3 +74,31 @@ test "Space at a cover listens, and a grate then shows where it drains" {
   player.press("ddd")
   expect player.screen().contains("It drains to 1 → 3 → ?")
 }
+
+fn Player.sees_pipes(edit self) -> Bool { @screen().char_list().any(char => char is '⠁'..='⣿') }
+
+test "known pipes are drawn while m is on, or from the grate that the worker is at" {
+  var player = Player.new()
+  player.press("m")
+  expect not player.sees_pipes()
+  player.press("a ")
+  player.wait(40)
+  expect player.sees_pipes()
+  player.press("m")
+  expect not player.sees_pipes()
+  player.press("ddd")
+  expect player.sees_pipes()
+}
+
+// Storms also differ in their number and their leaves, so this leaves those out.
+fn opening_screen(seed: u32) -> Text {
+  var player = Player { ..Player.new(), app: App.new(seed) }
+  player.press("m")
+  var text = player.screen().replace("Storm {seed}", "Storm")
+  for leaves in ["░", "▒", "▓"] { text = text.replace(leaves, "#") }
+  text
+}
+
+test "before anything is found, the screen is the same whatever lies under the town" {
+  expect opening_screen(u32(each(2..10))) == opening_screen(1)
+}
