@@ -5,11 +5,12 @@ import ./town { CoverId, GrateId, Tile }
 
 pub type Outlet = river | cover(CoverId)
 
-// How well a pipe suits the grates above it: the units that it carries in a beat for each of them.
-pub table Bore | flow_per_grate: Size {
-  narrow       | 7
-  fair         | 10
-  wide         | 13
+// How well a pipe suits the streets above it: the units that it carries in a beat for each hundred
+// tiles of them. The worst cloudburst drops about 130 on those, which no pipe can keep up with.
+pub table Bore | flow_per_hundred_tiles: Size {
+  narrow       | 65
+  fair         | 85
+  wide         | 110
 }
 
 // A pipe passes on at most `flow` units in a beat, and is overloaded by more than `capacity`.
@@ -41,17 +42,14 @@ pub fn Network.new(edit rng: Rng) -> Network {
   feeds = choose_feeds(edit rng)
   var pipes = [Pipe { outlet: :river, bore: :fair, flow: 0, capacity: 0 }; town.cover_count]
 
-  // A basin's drain isn't counted, since the pipes were laid before anyone stored a storm there.
-  var grates_above: [Size; town.cover_count] = [0; town.cover_count]
-  for grate, cover in feeds {
-    if town.grates[grate].site != :basin { grates_above[cover] += 1 }
-  }
+  var tiles_above: [Size; town.cover_count] = [0; town.cover_count]
+  for grate, cover in feeds { tiles_above[cover] += town.grates[grate].catchment }
 
   for cover in 0..town.cover_count {
     outlet = choose_outlet(edit rng, cover)
-    if outlet is :cover(next) { grates_above[next] += grates_above[cover] }
+    if outlet is :cover(next) { tiles_above[next] += tiles_above[cover] }
     bore = choose_bore(edit rng, outlet)
-    flow = bore.flow_per_grate * grates_above[cover]
+    flow = (bore.flow_per_hundred_tiles * tiles_above[cover]).ceil_div(100)
     pipes[cover] = Pipe { outlet, bore, flow, capacity: shaft_capacity + beats_held * flow }
   }
 

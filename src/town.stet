@@ -39,20 +39,20 @@ const relief = [
   "                            ",
   "                            ",
   "edcba989aba988889aba989abcde",
-  "5555587       55555587      ",
-  "55555 6       555555 6      ",
-  "55555 5       555555 5      ",
-  "55455 4       554555 4      ",
+  "7777787       77777787      ",
+  "77777 6       777777 6      ",
+  "77777 5       777777 5      ",
+  "77677 4       776777 4      ",
   "ba9aba98777789a989abcdecbbbb",
-  "  7             78555555    ",
-  "  6             6 555555    ",
-  "  5             5 555555    ",
-  "  4             4 555455    ",
+  "  7             78777777    ",
+  "  6             6 777777    ",
+  "  5             5 777777    ",
+  "  4             4 777677    ",
   "edcba989a8777789abcba989abcd",
-  "5555587        55555587     ",
-  "55555 6        555555 6     ",
-  "55555 5        555555 5     ",
-  "55455 4        554555 4     ",
+  "7777787        77777787     ",
+  "77777 6        777777 6     ",
+  "77777 5        777777 5     ",
+  "77677 4        776777 4     ",
   "aa99887766666677899887766666",
 ]
 
@@ -154,28 +154,30 @@ fn tiles_where(matches: fn(Terrain) -> Bool) -> List<Tile> {
 // toward the doors, and in a basin (a park or a parking lot) it's stored.
 pub type Site = slope | dip | basin
 
-pub data Grate { tile: Tile, site: Site, name: Text }
+// `catchment` is about how many tiles of street and lane run to the grate, which is what the pipes
+// were sized for. It leaves no room for draining a basin.
+pub data Grate { tile: Tile, site: Site, catchment: Size, name: Text }
 
 pub const grate_count = 16
 pub type GrateId = Int where 0 <= it < grate_count
 
 pub const grates: [Grate; grate_count] = [
-  Grate { tile: tile_at(4, 2), site: :slope, name: "Ridge Road west" },
-  Grate { tile: tile_at(13, 2), site: :dip, name: "Ridge Road dip" },
-  Grate { tile: tile_at(23, 2), site: :slope, name: "Ridge Road east" },
-  Grate { tile: tile_at(2, 6), site: :basin, name: "Orchard Park" },
-  Grate { tile: tile_at(16, 6), site: :basin, name: "Chapel parking lot" },
-  Grate { tile: tile_at(9, 7), site: :dip, name: "Chapel Street dip" },
-  Grate { tile: tile_at(17, 7), site: :slope, name: "Chapel Street hill" },
-  Grate { tile: tile_at(25, 7), site: :dip, name: "Chapel Street end" },
-  Grate { tile: tile_at(21, 11), site: :basin, name: "Market parking lot" },
-  Grate { tile: tile_at(5, 12), site: :slope, name: "Market Street west" },
-  Grate { tile: tile_at(11, 12), site: :dip, name: "Market Street dip" },
-  Grate { tile: tile_at(23, 12), site: :slope, name: "Market Street east" },
-  Grate { tile: tile_at(2, 16), site: :basin, name: "Bowling Green" },
-  Grate { tile: tile_at(17, 16), site: :basin, name: "Ferry Park" },
-  Grate { tile: tile_at(10, 17), site: :dip, name: "Water Street west" },
-  Grate { tile: tile_at(25, 17), site: :dip, name: "Water Street east" },
+  Grate { tile: tile_at(4, 2), site: :slope, catchment: 10, name: "Ridge Road west" },
+  Grate { tile: tile_at(13, 2), site: :dip, catchment: 9, name: "Ridge Road dip" },
+  Grate { tile: tile_at(23, 2), site: :slope, catchment: 10, name: "Ridge Road east" },
+  Grate { tile: tile_at(2, 6), site: :basin, catchment: 0, name: "Orchard Park" },
+  Grate { tile: tile_at(16, 6), site: :basin, catchment: 0, name: "Chapel parking lot" },
+  Grate { tile: tile_at(9, 7), site: :dip, catchment: 14, name: "Chapel Street dip" },
+  Grate { tile: tile_at(17, 7), site: :slope, catchment: 12, name: "Chapel Street hill" },
+  Grate { tile: tile_at(25, 7), site: :dip, catchment: 5, name: "Chapel Street end" },
+  Grate { tile: tile_at(21, 11), site: :basin, catchment: 0, name: "Market parking lot" },
+  Grate { tile: tile_at(5, 12), site: :slope, catchment: 13, name: "Market Street west" },
+  Grate { tile: tile_at(11, 12), site: :dip, catchment: 14, name: "Market Street dip" },
+  Grate { tile: tile_at(23, 12), site: :slope, catchment: 9, name: "Market Street east" },
+  Grate { tile: tile_at(2, 16), site: :basin, catchment: 0, name: "Bowling Green" },
+  Grate { tile: tile_at(17, 16), site: :basin, catchment: 0, name: "Ferry Park" },
+  Grate { tile: tile_at(10, 17), site: :dip, catchment: 22, name: "Water Street west" },
+  Grate { tile: tile_at(25, 17), site: :dip, catchment: 14, name: "Water Street east" },
 ]
 
 pub const cover_count = 9

@@ -1,0 +1,139 @@
+// Plays whole storms in several ways, to check that the game rewards the play that it's about. The
+// players give ordinary orders, and dawdle between jobs as a person would.
+import ./shift { Leaves, Order, Shift }
+import ./town { Direction, GrateId, Tile }
+import ./weather
+
+type Habit =
+  | stay_in_bed
+  | rake_everything
+  | rake_dips        // Keeps clear only the grates in front of houses.
+  | store            // Also turns the lanes into the basins, and chokes the other grates.
+  | store_and_drain  // Also lets the basins down between cloudbursts.
+  | know_the_pipes   // Also suits each grate's leaves to the pipes below it.
+
+const beats_to_think = 5
+const dams = [(6, 4), (21, 4), (16, 9), (6, 14)]
+
+fn carry_out(edit shift: Shift, order: Order) {
+  if shift.is_over() { return }
+  _ = shift.obey(order)
+  while not shift.is_ready() and not shift.is_over() { shift.advance() }
+}
+
+// For each tile, the way to step to get to the goal soonest.
+fn ways_to(goal: Tile) -> Map<Tile, Direction> {
+  var ways = Map<Tile, Direction>(), frontier = Deque<Tile>()
+  frontier.push_back(goal)
+  while frontier.pop_front() is some(tile) {
+    for (out, back) in [
+      (Direction.up, Direction.down),
+      (:down, :up),
+      (:left, :right),
+      (:right, :left),
+    ] {
+      if town.neighbor(tile, out) is some(next) and not ways.has(next) {
+        ways[next] = back
+        frontier.push_back(next)
+      }
+    }
+  }
+
+  ways
+}
+
+fn walk_to(edit shift: Shift, goal: Tile) {
+  ways = ways_to(goal)
+  while shift.worker != goal and not shift.is_over() {
+    carry_out(edit shift, :walk(ways.get(shift.worker) else panic("there's no way")))
+  }
+}
+
+fn is_lull(beat: Size) -> Bool {
+  weather.rainfall(beat) < 100 and weather.rainfall(beat + 60) < 100
+}
+
+// This looks at the network, as someone who had listened at every cover could.
+fn least_flow_below(shift: Shift, grate: GrateId) -> Int {
+  network = shift.flood.network
+  var cover = network.feeds[grate], least = network.pipes[cover].flow
+  while network.pipes[cover].outlet is :cover(next) {
+    cover = next
+    least = min(least, network.pipes[cover].flow)
+  }
+
+  least
+}
+
+fn wanted_leaves(habit: Habit, shift: Shift, grate: GrateId) -> Leaves {
+  site = town.grates[grate].site
+  is_ponded = shift.flood.streets[town.grates[grate].tile] > 150
+  match habit {
+    :stay_in_bed => shift.leaves[grate]
+    :rake_everything => 0
+    :rake_dips => if site == :dip { 0 } else { shift.leaves[grate] }
+    _ if site == :dip => 0
+    :store_and_drain if site == :basin and is_ponded and is_lull(shift.beat) => 1
+    :know_the_pipes if site == :basin and is_ponded and is_lull(shift.beat) => {
+      if least_flow_below(shift, grate) >= 25 { 1 } else { 2 }
+    }
+    :know_the_pipes if site == :slope and least_flow_below(shift, grate) >= 25 => 2
+    :store | :store_and_drain | :know_the_pipes => 3
+  }
+}
+
+// The nearest grate that isn't as wanted, though a dip that's choking comes first.
+fn next_job(habit: Habit, shift: Shift) -> GrateId? {
+  jobs = List
+    .filled_by(town.grate_count, grate => GrateId(grate))
+    .filter(grate => shift.leaves[grate] != wanted_leaves(habit, shift, grate))
+
+  jobs.min_by(grate => {
+    is_urgent = town.grates[grate].site == :dip and shift.leaves[grate] >= 2
+    (not is_urgent, town.distance(shift.worker, town.grates[grate].tile))
+  })
+}
+
+fn tend(edit shift: Shift, habit: Habit, grate: GrateId) {
+  walk_to(edit shift, town.grates[grate].tile)
+  wanted = wanted_leaves(habit, shift, grate)
+  while shift.leaves[grate] != wanted and not shift.is_over() {
+    carry_out(edit shift, if shift.leaves[grate] > wanted { :rake } else { :pile })
+  }
+}
+
+fn play(habit: Habit, seed: u32) -> Shift {
+  var shift = Shift.new(seed)
+  if habit is :store | :store_and_drain | :know_the_pipes {
+    for (column, row) in dams {
+      walk_to(edit shift, town.tile_at(column, row))
+      carry_out(edit shift, :sandbag)
+    }
+  }
+
+  while not shift.is_over() {
+    for _ in 0..beats_to_think { shift.advance() }
+    if next_job(habit, shift) is some(grate) { tend(edit shift, habit, grate) }
+  }
+
+  shift
+}
+
+fn damage(habit: Habit, seed: Int) -> Int { play(habit, u32(seed)).flood.cellars.sum() }
+
+const storms = 16
+
+test "over many storms, each better habit lets less into the cellars" {
+  set_time_limit(120s)
+  totals = Habit.all.map(habit => List.filled_by(storms, seed => damage(habit, seed)).sum())
+  for index in 1..totals.size { expect totals[index] < totals[index - 1] }
+}
+
+test "in each storm, storing beats raking every grate and staying in bed" {
+  set_time_limit(120s)
+  seed = each(0..storms)
+  stored = damage(:know_the_pipes, seed)
+  expect 2 * stored < damage(:rake_everything, seed) and 4 * stored < damage(:stay_in_bed, seed)
+}
+
+test "good play can keep every cellar dry" { expect damage(:know_the_pipes, 0) == 0 }
