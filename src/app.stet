@@ -4,7 +4,13 @@ import ./shift { Order, Outcome, Seed, Shift }
 // Enough for a few quick taps, and too few for the worker to run on after the player has stopped.
 const max_waiting = 3
 
+const beats_per_hurry = 5
+
+// The storm moves on only while the player is working.
+pub type Phase = briefing | working | paused
+
 pub type App {
+  pub readonly phase: Phase = :briefing,
   pub readonly shift: Shift,
   pub readonly last_outcome: Outcome = :walked,
   pub shows_pipes: Bool = false,
@@ -24,6 +30,14 @@ pub fn App.tick(edit self) {
   @shift.advance()
   @work()
 }
+
+pub fn App.hurry(edit self) {
+  for _ in 0..beats_per_hurry { @tick() }
+}
+
+pub fn App.pause(edit self) { @phase = :paused }
+pub fn App.show_briefing(edit self) { @phase = :briefing }
+pub fn App.resume(edit self) { @phase = :working }
 
 fn App.work(edit self) {
   while @shift.is_ready() and not @waiting.is_empty() {

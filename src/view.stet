@@ -2,12 +2,16 @@
 import extra/term_ui as ui
 import extra/tui { Frame, Key }
 import ./app { App }
+import ./cards
 import ./palette { ink }
 import ./panel
 import ./scene
 import ./town { Direction }
 import ./weather
 import ./words
+
+const screen_columns = 80
+const screen_rows = 24
 
 const walking_keys: [(Key, Char, Direction); 4] = [
   (:up, 'w', :up),
@@ -18,24 +22,69 @@ const walking_keys: [(Key, Char, Direction); 4] = [
 
 // This runs again after every key or timer, so it changes the state only inside a handler.
 pub fn show(edit app: App) {
-  if ui.every("beat", weather.beat_time) { app.tick() }
-  for (arrow, letter, direction) in walking_keys {
-    if ui.is_pressed(arrow) or ui.is_pressed(:char(letter)) { app.give(:walk(direction)) }
-  }
+  ui.with_size((columns, rows) => {
+    if columns < screen_columns or rows < screen_rows {
+      ui.text("The storm is waiting for a window of at least {screen_columns} by {screen_rows}.")
+      if is_typed('q') { ui.quit() }
+      return
+    }
 
-  if ui.is_pressed(:char(' ')) { app.give(:rake) }
-  if ui.is_pressed(:char('l')) { app.give(:pile) }
-  if ui.is_pressed(:char('b')) { app.give(:sandbag) }
-  if ui.is_pressed(:char('m')) { app.shows_pipes = not app.shows_pipes }
-  if ui.is_pressed(:char('q')) { ui.quit() }
-  ui.canvas((edit frame) => draw(edit frame, app))
+    handle_events(edit app)
+    ui.canvas((edit frame) => {
+      frame = palette.blank_frame(frame.columns, frame.rows)
+      frame.put_frame((columns - screen_columns) / 2, (rows - screen_rows) / 2, draw(app))
+    })
+  })
 }
 
-fn draw(edit frame: Frame, app: App) {
+fn is_typed(char: Char) -> Bool { ui.is_pressed(:char(char)) }
+
+fn handle_events(edit app: App) {
+  match app.phase {
+    :briefing => if ui.is_pressed(:enter) or is_typed(' ') { app.resume() }
+    :working => handle_work(edit app)
+    :paused => if ui.is_pressed(:enter) or is_typed('p') { app.resume() }
+  }
+
+  if is_typed('m') { app.shows_pipes = not app.shows_pipes }
+  if is_typed('?') { app.show_briefing() }
+
+  // It's next to w and a, so the first press during a storm only pauses.
+  if is_typed('q') {
+    if app.phase == :working { app.pause() } else { ui.quit() }
+  }
+}
+
+fn handle_work(edit app: App) {
+  if ui.every("beat", weather.beat_time) { app.tick() }
+  for (arrow, letter, direction) in walking_keys {
+    if ui.is_pressed(arrow) or is_typed(letter) { app.give(:walk(direction)) }
+  }
+
+  if is_typed(' ') { app.give(:rake) }
+  if is_typed('l') { app.give(:pile) }
+  if is_typed('b') { app.give(:sandbag) }
+  if is_typed('f') { app.hurry() }
+  if is_typed('p') { app.pause() }
+}
+
+fn draw(app: App) -> Frame {
+  var frame = palette.blank_frame(screen_columns, screen_rows)
+  if app.phase == :briefing {
+    cards.draw_briefing(edit frame)
+    return frame
+  }
+
   frame.put_frame(0, 0, scene.draw(app.shift, app.shows_pipes))
   frame.put_frame(scene.columns + 1, 0, panel.draw(app.shift))
-  frame.put(1, scene.rows, words.status(app.shift, app.last_outcome), ink(palette.chalk))
-  if app.shift.latest_finding is some(finding) {
-    frame.put(1, scene.rows + 1, words.describe_finding(finding), ink(palette.foam))
+  frame.put(1, scene.rows, words.status(app.shift, app.last_outcome), ink(palette.white))
+  frame.put(1, scene.rows + 1, words.news(app.shift), ink(palette.foam))
+  (keys, color) = if app.phase == :paused {
+    ("PAUSED   p carry on   m map   ? help   q quit", palette.warning)
+  } else {
+    ("arrows walk  Space rake/listen  l leaves  b sandbag  m map  p pause  ? help", palette.faint)
   }
+
+  frame.put(1, scene.rows + 2, keys, ink(color))
+  frame
 }

@@ -1,7 +1,10 @@
 type Player { app: App, session: ui.Session }
 
-fn Player.new() -> Player {
-  Player { app: App.new(1), session: ui.Session.new((80, 24)) }
+// Starts past the briefing.
+fn Player.new(seed: u32 = 1) -> Player {
+  var player = Player { app: App.new(seed), session: ui.Session.new((80, 24)) }
+  player.session.send_keys("\r")
+  player
 }
 
 fn Player.screen(edit self) -> Text {
@@ -92,7 +95,7 @@ test "known pipes are drawn while m is on, or from the grate that the worker is 
 
 // Storms also differ in their number and their leaves, so this leaves those out.
 fn opening_screen(seed: u32) -> Text {
-  var player = Player { ..Player.new(), app: App.new(seed) }
+  var player = Player.new(seed)
   player.press("m")
   var text = player.screen().replace("Storm {seed}", "Storm")
   for leaves in ["░", "▒", "▓"] { text = text.replace(leaves, "#") }
@@ -101,4 +104,39 @@ fn opening_screen(seed: u32) -> Text {
 
 test "before anything is found, the screen is the same whatever lies under the town" {
   expect opening_screen(u32(each(2..10))) == opening_screen(1)
+}
+
+test "the storm waits during the briefing and a pause, and no order gets through" {
+  var player = Player.new()
+  (key, shown) = each(("?", "EVERY GRATE YOU CLEAR"), ("p", "PAUSED"), ("q", "PAUSED"))
+  player.press(key)
+  player.press("dbf")
+  expect player.screen().contains(shown) and not player.session.has_quit()
+  expect player.app.shift.beat == 0 and player.app.shift.sandbags.is_empty()
+  player.press("\r")
+  expect player.app.shift.beat == 2
+}
+
+test "a second q quits" {
+  var player = Player.new()
+  player.press("qq")
+  expect player.session.has_quit()
+}
+
+test "f lets time fly" {
+  var player = Player.new()
+  player.session.send_keys("ff")
+  player.wait(0)
+  expect player.app.shift.beat == 10
+}
+
+test "the storm waits while the window is too small, and is centered in a large one" {
+  var player = Player.new()
+  player.wait(1)
+  player.session.resize(each((79, 24), (80, 23)))
+  player.wait(5)
+  expect player.screen().contains("at least 80 by 24") and player.app.shift.beat == 1
+  player.session.resize((100, 30))
+  player.wait(1)
+  expect player.screen().lines()[3].starts_with("          ♣") and player.app.shift.beat == 2
 }

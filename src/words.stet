@@ -65,7 +65,13 @@ pub fn outlet_label(outlet: Outlet?) -> Text {
   }
 }
 
-pub fn describe_finding(finding: Finding) -> Text {
+pub fn news(shift: Shift) -> Text {
+  finding =
+    shift.latest_finding else return "Listen at a manhole cover ● to learn where its pipe runs."
+  describe_finding(finding)
+}
+
+fn describe_finding(finding: Finding) -> Text {
   match finding {
     :feed(grate, cover) =>
       "Noted: grate {town.grate_label(grate)} feeds manhole {town.cover_label(cover)}."
