@@ -1,4 +1,5 @@
 // The state of the interface around a storm. It knows nothing about keys or drawing.
+import ./report { Report }
 import ./shift { Order, Outcome, Seed, Shift }
 
 // Enough for a few quick taps, and too few for the worker to run on after the player has stopped.
@@ -7,7 +8,7 @@ const max_waiting = 3
 const beats_per_hurry = 5
 
 // The storm moves on only while the player is working.
-pub type Phase = briefing | working | paused
+pub type Phase = briefing | working | paused | over(Report)
 
 pub type App {
   pub readonly phase: Phase = :briefing,
@@ -27,8 +28,10 @@ pub fn App.give(edit self, order: Order) {
 }
 
 pub fn App.tick(edit self) {
+  if @phase is :over(_) { return }
   @shift.advance()
   @work()
+  if @shift.is_over() { @finish() }
 }
 
 pub fn App.hurry(edit self) {
@@ -37,7 +40,20 @@ pub fn App.hurry(edit self) {
 
 pub fn App.pause(edit self) { @phase = :paused }
 pub fn App.show_briefing(edit self) { @phase = :briefing }
-pub fn App.resume(edit self) { @phase = :working }
+
+pub fn App.resume(edit self) {
+  if @shift.is_over() { @finish() } else { @phase = :working }
+}
+
+// The map is put away, because after a storm it takes the report's place.
+fn App.finish(edit self) {
+  @phase = :over(Report.new(@shift))
+  @shows_pipes = false
+}
+
+pub fn App.start_storm(edit self, seed: Seed) {
+  self = App { phase: :working, shift: Shift.new(seed) }
+}
 
 fn App.work(edit self) {
   while @shift.is_ready() and not @waiting.is_empty() {

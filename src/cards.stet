@@ -2,8 +2,10 @@
 import extra/tui { Frame, Style }
 import ./flood { Strain }
 import ./palette { ink }
+import ./report { Report, Verdict }
 import ./scene
 import ./shift
+import ./town
 
 const story = [
   "A cloudburst is coming, leaves are choking the drains, and you are the",
@@ -64,4 +66,33 @@ pub fn draw_briefing(edit frame: Frame) {
   }
 
   frame.put(3, 21, "Press Enter to go out.", ink(palette.vest, bold: true))
+}
+
+pub fn draw_report(report: Report) -> Frame {
+  var frame = palette.blank_frame(50, 10)
+  rule = "─".repeat(frame.columns - 2)
+  frame.put(0, 0, "╭{rule}╮", ink(palette.faint))
+  frame.put(0, frame.rows - 1, "╰{rule}╯", ink(palette.faint))
+  for row in 1..frame.rows - 1 {
+    for column in [0, frame.columns - 1] { frame.put(column, row, "│", ink(palette.faint)) }
+  }
+
+  verdict = report.verdict()
+  stars = "★ ".repeat(verdict.stars) + "☆ ".repeat(Verdict.perfect.stars - verdict.stars)
+  frame.put(2, 0, " The storm has passed ", ink(palette.white, bold: true))
+  frame.put(3, 2, stars, ink(palette.warning, bold: true))
+  frame.put(3, 3, verdict.headline, ink(palette.white))
+  frame.put(3, 5, table_row("", "with you", "without"), ink(palette.faint))
+  dry = table_row("Dry cellars", of_houses(report.dry_cellars), of_houses(report.idle_dry_cellars))
+  frame.put(3, 6, dry, ink(palette.plaster))
+  damage =
+    table_row("Water in cellars", report.damage.with_commas(), report.idle_damage.with_commas())
+  frame.put(3, 7, damage, ink(palette.stream))
+  frame
+}
+
+fn of_houses(count: Size) -> Text { "{count} of {town.house_count}" }
+
+fn table_row(name: Str, worked: Str, idle: Str) -> Text {
+  name.pad_end(20) + worked.pad_start(12) + idle.pad_start(12)
 }

@@ -69,6 +69,8 @@ pub fn Flood.advance(edit self, rain: Units, intakes: ByGrate, sandbags: [Tile])
   seep(edit @streets, edit @cellars)
 }
 
+pub fn Flood.dry_cellars(self) -> Size { @cellars.count(units => units == 0) }
+
 // How hard a pipe is working, as its cover shows.
 pub type Strain = quiet | rattling | bursting
 

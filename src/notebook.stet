@@ -1,5 +1,6 @@
 // What the worker has found out about the pipes. The screen takes all that it says about them from
 // here, and not from the network.
+import arrays
 import ./flood { Flood }
 import ./network { Bore, Network, Outlet }
 import ./town { CoverId, GrateId, Tile }
@@ -28,6 +29,17 @@ pub spec fn Notebook.is_true_of(self, network: Network) -> Bool {
 }
 
 pub fn Notebook.new() -> Notebook { Notebook {} }
+
+// The whole network, which is shown once the storm is over.
+pub fn Notebook.complete(network: Network) -> Notebook {
+  claim result.is_true_of(network)
+
+  Notebook {
+    feeds: arrays.map(network.feeds, cover => some(cover)),
+    outlets: arrays.map(network.pipes, pipe => some(pipe.outlet)),
+    bores: arrays.map(network.pipes, pipe => some(pipe.bore)),
+  }
+}
 
 // One beat with an ear to a cover. It gives the pipe's bore and outlet first, and then the grates
 // that are running into it, one at a time.

@@ -16,7 +16,7 @@ pub fn draw(shift: Shift) -> Frame {
   draw_forecast(edit frame, 1, shift.beat)
   draw_account(edit frame, 3, shift)
 
-  dry = shift.flood.cellars.count(units => units == 0)
+  dry = shift.flood.dry_cellars()
   put_pair(edit frame, 9, "Dry cellars", "{dry} of {town.house_count}", ink(palette.plaster))
   put_pair(edit frame, 10, "Sandbags", scene.sandbag.repeat(shift.barrow), ink(palette.sand))
 

@@ -114,6 +114,8 @@ pub fn Shift.advance(edit self) {
   if @listening_at is some(cover) and @notebook.listen(@flood, cover) is some(heard) {
     @latest_finding = heard
   }
+
+  if @is_over() { @notebook = Notebook.complete(@flood.network) }
 }
 
 pub fn Shift.is_ready(self) -> Bool { @beat >= @busy_until and not @is_over() }

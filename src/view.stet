@@ -1,7 +1,7 @@
 // What the screen shows, and what each key does.
 import extra/term_ui as ui
 import extra/tui { Frame, Key }
-import ./app { App }
+import ./app { App, Phase }
 import ./cards
 import ./palette { ink }
 import ./panel
@@ -44,6 +44,10 @@ fn handle_events(edit app: App) {
     :briefing => if ui.is_pressed(:enter) or is_typed(' ') { app.resume() }
     :working => handle_work(edit app)
     :paused => if ui.is_pressed(:enter) or is_typed('p') { app.resume() }
+    :over(_) => {
+      if is_typed('r') { app.start_storm(app.shift.seed) }
+      if is_typed('n') { app.start_storm(app.shift.seed +% 1) }
+    }
   }
 
   if is_typed('m') { app.shows_pipes = not app.shows_pipes }
@@ -77,14 +81,20 @@ fn draw(app: App) -> Frame {
 
   frame.put_frame(0, 0, scene.draw(app.shift, app.shows_pipes))
   frame.put_frame(scene.columns + 1, 0, panel.draw(app.shift))
-  frame.put(1, scene.rows, words.status(app.shift, app.last_outcome), ink(palette.white))
-  frame.put(1, scene.rows + 1, words.news(app.shift), ink(palette.foam))
-  (keys, color) = if app.phase == :paused {
-    ("PAUSED   p carry on   m map   ? help   q quit", palette.warning)
+  if app.phase is :over(report) {
+    if not app.shows_pipes { frame.put_frame(3, 5, cards.draw_report(report)) }
   } else {
-    ("arrows walk  Space rake/listen  l leaves  b sandbag  m map  p pause  ? help", palette.faint)
+    frame.put(1, scene.rows, words.status(app.shift, app.last_outcome), ink(palette.white))
+    frame.put(1, scene.rows + 1, words.news(app.shift), ink(palette.foam))
   }
 
-  frame.put(1, scene.rows + 2, keys, ink(color))
+  color = if app.phase == :working { palette.faint } else { palette.warning }
+  frame.put(1, scene.rows + 2, key_help(app.phase), ink(color))
   frame
+}
+
+table key_help(phase: Phase) -> Str {
+  :briefing or :working => "arrows walk  Space rake/listen  l leaves  b sandbag  m map  p pause  ? help"
+  :paused               => "PAUSED   p carry on   m map   ? help   q quit"
+  :over(_)              => "m see where the pipes ran   r this storm again   n the next storm   q quit"
 }

@@ -140,3 +140,37 @@ test "the storm waits while the window is too small, and is centered in a large 
   player.wait(1)
   expect player.screen().lines()[3].starts_with("          ♣") and player.app.shift.beat == 2
 }
+
+fn player_after_storm(seed: u32) -> Player {
+  var player = Player.new(seed)
+  while not player.app.shift.is_over() { player.app.hurry() }
+  player.session = ui.Session.new((80, 24))
+  player
+}
+
+test "the storm ends with a report, and m then shows the whole network" {
+  var player = player_after_storm(1)
+  player.press(" ?\r")
+  expect player.screen().contains("You might as well have stayed in bed.")
+  player.press("m")
+  expect player.sees_pipes() and not player.screen().contains("?")
+}
+
+test "r plays the same storm again, and n the next one" {
+  (seed, key, next) = each((u32(1), "r", u32(1)), (1, "n", 2), (u32.max_value(), "n", 0))
+  var player = player_after_storm(seed)
+  player.press(key)
+  expect player.app.shift.seed == next and player.app.shift.beat == 2
+  expect player.app.shift.flood.network == App.new(u32(next)).shift.flood.network
+  expect player.screen().contains("●1 ?")
+}
+
+test "any keys can be pressed at any point in a storm" (seed: u32, hurries: u8, choices: List<u8>) {
+  set_time_limit(120s)
+  var player = Player.new(seed)
+  player.wait(0)
+  for _ in 0..Int(hurries) + 14 { player.app.hurry() }
+  keys = "wasdwasd  lbmfp?\rrn"
+  for choice in choices.first_items(40) { player.press("{Char(keys[choice % keys.size])}") }
+  expect not player.session.has_quit()
+}

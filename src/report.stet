@@ -1,0 +1,36 @@
+// How a storm went, judged against the same storm with nobody at work.
+import ./flood { Units }
+import ./shift { Shift }
+
+pub data Report { dry_cellars: Size, damage: Units, idle_dry_cellars: Size, idle_damage: Units }
+
+pub fn Report.new(worked: Shift) -> Report {
+  var idle = Shift.new(worked.seed)
+  while not idle.is_over() { idle.advance() }
+  Report {
+    dry_cellars: worked.flood.dry_cellars(),
+    damage: worked.flood.cellars.sum(),
+    idle_dry_cellars: idle.flood.dry_cellars(),
+    idle_damage: idle.flood.cellars.sum(),
+  }
+}
+
+pub table Verdict | stars: Size | headline: Str {
+  perfect         | 5           | "Not one wet cellar. Nobody will ever know."
+  excellent       | 4           | "The baker leaves a warm loaf on your barrow."
+  good            | 3           | "A night of mopping, and the town is grateful."
+  fair            | 2           | "You moved the flood more than you stopped it."
+  poor            | 1           | "The town is bailing, and asks where you were."
+  useless         | 0           | "You might as well have stayed in bed."
+}
+
+pub fn Report.verdict(self) -> Verdict {
+  if @damage == 0 { return :perfect }
+  if @damage >= @idle_damage { return :useless }
+  match 100 * @damage / @idle_damage {
+    0..=9 => :excellent
+    10..=29 => :good
+    30..=64 => :fair
+    else => :poor
+  }
+}
