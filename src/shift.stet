@@ -151,8 +151,23 @@ pub fn Shift.cover_in_reach(self) -> CoverId? {
 }
 
 fn Shift.walk(edit self, direction: Direction) -> Outcome {
-  @worker = town.neighbor(@worker, direction) else return :blocked
+  @worker = town.neighbor(@worker, direction) else sidestep(@worker, direction) else return :blocked
   if @flood.streets[@worker] > flood.sill_height { :waded } else { :walked }
+}
+
+// Lanes and gates are one tile wide and easy to overshoot, so a turn that's one tile out steps
+// toward the opening.
+fn sidestep(tile: Tile, wanted: Direction) -> Tile? {
+  for direction in Direction.all {
+    is_sideways = (direction.rows == 0) != (wanted.rows == 0)
+    if is_sideways
+        and town.neighbor(tile, direction) is some(side)
+        and town.neighbor(side, wanted) is not none {
+      return side
+    }
+  }
+
+  none
 }
 
 fn Shift.rake(edit self) -> Outcome {

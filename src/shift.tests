@@ -16,6 +16,13 @@ test "a step takes a beat, and walking into a garden takes none" {
   expect shift.worker == town.tile_at(11, 2)
 }
 
+test "a turn that's one tile out finds the lane, and one that's two out doesn't" {
+  var near = shift_at(town.tile_at(each(5, 7), 2)), far = shift_at(town.tile_at(8, 2))
+  for _ in 0..2 { expect near.finish(:walk(:down)) == :walked }
+  expect near.worker == town.tile_at(6, 3)
+  expect far.finish(:walk(:down)) == :blocked
+}
+
 test "wading takes twice as long" {
   var shift = shift_at(town.tile_at(13, 2))
   shift.leaves[ridge_dip] = max_leaves
