@@ -39,7 +39,7 @@ fn legend() -> List<(Text, Style, Text)> {
     cover_entry(:bursting, "burst"),
     ("==", ink(palette.chalk, palette.concrete), "the gate of a park or a parking lot"),
     (scene.sandbag, ink(palette.mulch, palette.sand), "a sandbag"),
-    ("≈≈", ink(palette.foam, palette.deep), "deep enough to get in at a door"),
+    ("≈≈", ink(palette.foam, palette.deep), "too deep for doors, or a full park"),
   ]
 }
 

@@ -61,8 +61,20 @@ fn add_line(edit sketch: Sketch, from: Tile, to: Tile, color: Color) {
 }
 
 fn paint(edit frame: Frame, sketch: Sketch) {
+  under = frame.runs()
   for (column, row), cell in sketch {
     char = Char.of(blank_braille + cell.dots) else panic("every set of dots is a character")
-    frame.put(column, row, "{char}", ink(cell.color, palette.garden, bold: true))
+    frame.put(column, row, "{char}", ink(cell.color, background_at(under[row], column), bold: true))
   }
+}
+
+// The lines keep the color that's behind them, so that they don't hide standing water.
+fn background_at(row: [tui.Run], column: Int) -> Color {
+  var end = 0
+  for run in row {
+    end += run.text.char_count()
+    if column < end { return run.style.background }
+  }
+
+  panic("the town fills every cell of its frame")
 }

@@ -45,6 +45,9 @@ fn speckle(tile: Tile) -> Int { tile * tile * 31 % 97 }
 const stream_depth = 4
 const pond_depth = 50
 
+// A dammed basin spills over its sandbag at four steps deep.
+const nearly_full_basin = 3 * town.step_height
+
 fn draw_tile(edit frame: Frame, shift: Shift, tile: Tile) {
   depth = shift.flood.streets[tile]
   (text, style) = if depth >= pond_depth {
@@ -61,8 +64,9 @@ fn draw_tile(edit frame: Frame, shift: Shift, tile: Tile) {
 fn pond_look(shift: Shift, tile: Tile) -> (Str, Style) {
   depth = shift.flood.streets[tile]
   ripples = (speckle(tile) + shift.beat / 3) % 2 == 0
-  if depth > flood.sill_height { return ("≈≈", ink(palette.foam, palette.deep)) }
-  if depth > flood.sill_height / 2 { return ("~~", ink(palette.foam, palette.pond)) }
+  too_deep = if town.terrain[tile].is_basin() { nearly_full_basin } else { flood.sill_height }
+  if depth > too_deep { return ("≈≈", ink(palette.foam, palette.deep)) }
+  if depth > too_deep / 2 { return ("~~", ink(palette.foam, palette.pond)) }
   (if ripples { "~ " } else { " ~" }, ink(palette.stream, palette.shallow))
 }
 
