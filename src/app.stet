@@ -17,6 +17,8 @@ pub type App {
   pub shows_pipes: Bool = false,
   waiting: List<Order> = [],
 }
+  // Only starting a storm lays other pipes.
+  claim every method except [start_storm] { @shift.flood.network == old @shift.flood.network }
 
 pub fn App.new(seed: Seed) -> App { App { shift: Shift.new(seed) } }
 
@@ -52,6 +54,8 @@ fn App.finish(edit self) {
 }
 
 pub fn App.start_storm(edit self, seed: Seed) {
+  proved require @phase is :over(_)
+
   self = App { phase: :working, shift: Shift.new(seed) }
 }
 

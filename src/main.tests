@@ -36,3 +36,16 @@ test "it says so if there's no terminal" {
   Terminal.attached = false
   expect main() == 1 and Log.lines.any(line => line.contains("can't use the terminal"))
 }
+
+test "--storm picks the storm" {
+  run_as_written()
+  Env.arguments = ["--storm", "4321"]
+  Stdin.after(1s, "\r")
+  Stdin.after(2s, "qq")
+  expect main() == 0 and Stdout.out.contains("Storm 4321")
+}
+
+test "a storm's number that's out of range is refused" {
+  Env.arguments = ["--storm", each("-1", "4294967296", "wet")]
+  expect main() == 2
+}

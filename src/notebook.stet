@@ -6,7 +6,7 @@ import ./network { Bore, Network, Outlet }
 import ./town { CoverId, GrateId, Tile }
 
 // A rattle can be studied from this many tiles away, and gives a clue once in so many beats.
-pub const sight = 7
+pub const sight = 12
 pub const beats_per_clue = 6
 
 pub type Finding = feed(GrateId, CoverId) | outlet(CoverId, Outlet)

@@ -34,7 +34,7 @@ test "a rattle gives one clue at a time, to someone who's near enough" {
       clues.push((beat, clue))
     }
 
-    _ = far.watch(flood, town.tile_at(13, 7))
+    _ = far.watch(flood, town.tile_at(18, 7))
   }
 
   expect clues == [(6, :outlet(0, :cover(2))), (12, :outlet(1, :cover(2)))]

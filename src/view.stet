@@ -45,8 +45,11 @@ fn handle_events(edit app: App) {
     :working => handle_work(edit app)
     :paused => if ui.is_pressed(:enter) or is_typed('p') { app.resume() }
     :over(_) => {
-      if is_typed('r') { app.start_storm(app.shift.seed) }
-      if is_typed('n') { app.start_storm(app.shift.seed +% 1) }
+      if is_typed('r') {
+        app.start_storm(app.shift.seed)
+      } else if is_typed('n') {
+        app.start_storm(app.shift.seed +% 1)
+      }
     }
   }
 

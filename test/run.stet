@@ -1,6 +1,4 @@
-// Types into the built program, PROGRAM, on a terminal of its own, and checks what it draws.
-//
-// Keep this to starting, a key or two and quitting. Test whole screens with a ui.Session.
+// Plays a whole storm in the built program, PROGRAM, on a terminal of its own.
 import exec
 import net
 import settings
@@ -25,13 +23,19 @@ fn main() {
     input_permit: exec.any_input(),
   }
 
-  // To pass arguments, write "{program} ARG" in place of `program`.
   :started(child) = exec.start(program, options) else panic("it didn't start")
   terminal = Exec.stream(child, :input) else panic("it has no terminal")
   var screen = tui.Pane.new(80, 24, 0)
   wait_for(terminal, edit screen, "Press Enter")
   terminal.add("\r".bytes)
   wait_for(terminal, edit screen, "Ridge Road")
+  terminal.add("a ".bytes)
+  wait_for(terminal, edit screen, "You listen")
+  terminal.add("f".repeat(300).bytes)
+  wait_for(terminal, edit screen, "The storm has passed")
+  wait_for(terminal, edit screen, "122,265")
+  terminal.add("n".bytes)
+  wait_for(terminal, edit screen, "Listen at a manhole cover")
   terminal.add("qq".bytes)
 
   // Read to the end, since it can't end while the terminal's buffer is full.
