@@ -9,6 +9,20 @@
 2. **A manhole bursts only when its pipe is overloaded,** and only the excess comes out.
 3. **The hidden network never changes during a storm,** whatever I do.
 4. **Every pipe leads down to the river.** There are no loops and no dead ends.
-5. **My notebook never lies,** and the screen shows no pipe that I haven't found.
+5. **My notebook never lies,** and until the storm is over the screen shows no pipe that I haven't found.
 6. **I have the same few sandbags all storm.** None is lost or made.
 7. **Thinking pays.** Storing the storm beats raking every grate, and beats staying in bed.
+
+## Other rules
+- The town and the rain are the same in every storm. The storm's number decides the pipes and where leaves fall, and nothing that the worker does changes either.
+- The storm runs in real time. It waits during a pause, on the help page, and while the window is too small.
+- The worker reaches grates, covers and sandbags from one step away, but not over a park's wall.
+- Wading through water that's deep enough to get in at a door takes twice as long as walking.
+- A turn that misses a lane or a gate by one tile steps toward it.
+- Up to three orders wait while the worker is busy, and any more are dropped.
+- Listening goes on until the next order. A grate that's choked or dry can't be heard.
+- A rattling or burst cover within 12 tiles gives away one thing that runs into it about once a second.
+- A sandbag can't go on a grate or a cover, and water that's deep enough runs over one.
+- A cellar holds 500 units, and never drains. The river wall keeps the streets from draining except by the pipes.
+- Water left in a park or on a street when the storm ends costs nothing.
+- Playing a storm again starts with a blank notebook. Nothing is saved.

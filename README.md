@@ -1,3 +1,46 @@
 # Every Grate You Clear
 
-A full-screen terminal game about a hillside town in a cloudburst. SPEC.md describes it.
+A full-screen terminal game. You're a hillside town's only street worker, a cloudburst is coming, and leaves are choking the drains. Each grate that you clear empties its street into pipes that you can't see, and an overloaded pipe lifts a manhole farther down. Keep the cellars dry. A storm takes about three and a half minutes.
+
+    stet build
+    tmp/main              # a random storm
+    tmp/main --storm 5    # the same pipes and leaves each time
+
+It needs a UTF-8 terminal of at least 80 by 24, and looks best with 256 colors.
+
+## Playing
+| Key | What it does |
+|-|-|
+| arrows or `w` `a` `s` `d` | Walk |
+| Space | Rake an armful off a grate (`#a`), or listen at a manhole cover (`●1`) |
+| `l` | Pile an armful of leaves back. Three choke a grate |
+| `b` | Lay one of your four sandbags, or lift one |
+| `m` | Draw the pipes that you've found over the town |
+| `f` | Let time fly |
+| `p`, `?`, `q` | Pause, help, quit (twice during a storm) |
+| `r`, `n` | After a storm, play it again or play the next one |
+
+- Use the opening drizzle to listen at covers. Later, a rattling cover gives clues to anyone nearby.
+- Grates in the dips have houses beside them, and need raking. On a slope, water runs past a choked grate.
+- A sandbag in a lane, just below a gate (`==`), turns the water into that park or parking lot. Choke its drain to hold the water, and open it a little between cloudbursts.
+- A sandbag on a doorstep shields that one cellar.
+
+## What's proved
+- Every whole unit of rain is on the streets, in the pipes, in a cellar or out to the river.
+- A manhole bursts only when its pipe is overloaded, and only the excess comes out. No pipe ends a beat over its capacity, and no other water comes back up.
+- The network never changes during a storm.
+- Every pipe leads to the river, with no loops.
+- Whatever the notebook holds is true of the network.
+- The sandbags on the barrow and on the ground always come to four.
+
+## What's only tested
+Where the water runs, that a burst comes out at its own cover, that pipes run downhill, what listening and watching reveal, the keys, and all that's drawn, including that the opening screen gives away no pipe. So is the balance: in src/balance.tests, scripted players show over 16 storms that storing the rain beats raking everything, and that knowing the pipes does better still. Not every storm is known to have a perfect finish. Indexes and arithmetic that the compiler can't prove safe are checked at run time.
+
+## The code
+| In src/ | What it has |
+|-|-|
+| town, network, weather | The map, the hidden pipes and the rain |
+| flood | Where all the water is, and how it moves |
+| shift, notebook, report | The worker's storm, what they've found, and the verdict |
+| app, view, main | Pausing and queued orders, the keys, and the terminal |
+| scene, pipe_map, panel, cards, words, palette | Drawing |
