@@ -1,4 +1,3 @@
-import arrays
 import random
 
 fn streets_with(tile: Tile, depth: Units) -> ByTile {
@@ -24,7 +23,9 @@ data Shower { rain: u16, intakes: [u8; town.grate_count], sandbags: List<Tile> }
 test "all the rain is somewhere, and only on open ground" (seed: u32, showers: List<Shower>) {
   var flood = flood_for(seed)
   for shower in showers {
-    flood.advance(shower.rain, arrays.map(shower.intakes, n => Units(n)), shower.sandbags)
+    var intakes = all_choked
+    for grate, intake in shower.intakes { intakes[grate] = intake }
+    flood.advance(shower.rain, intakes, shower.sandbags)
   }
 
   on_streets = town.open_tiles.sum(tile => flood.streets[tile])
@@ -66,7 +67,8 @@ test "a full pipe holds, and one more unit comes out at its own cover" {
   network = flood_for(1).network
   cover = each(0..town.cover_count)
   extra = each(0, 1)
-  var pipes = arrays.map(network.pipes, pipe => pipe.capacity), streets = streets_with(0, 0)
+  var pipes: ByCover = [0; town.cover_count], streets = streets_with(0, 0)
+  for id, pipe in network.pipes { pipes[id] = pipe.capacity }
   pipes[cover] += extra
   expect burst(network, edit pipes, edit streets).sum() == extra
   expect streets == streets_with(town.covers[cover], extra)

@@ -1,6 +1,5 @@
 // What the worker has found out about the pipes. The screen takes all that it says about them from
 // here, and not from the network.
-import arrays
 import ./flood { Flood }
 import ./network { Bore, Network, Outlet }
 import ./town { CoverId, GrateId, Tile }
@@ -34,11 +33,14 @@ pub fn Notebook.new() -> Notebook { Notebook {} }
 pub fn Notebook.complete(network: Network) -> Notebook {
   claim result.is_true_of(network)
 
-  Notebook {
-    feeds: arrays.map(network.feeds, cover => some(cover)),
-    outlets: arrays.map(network.pipes, pipe => some(pipe.outlet)),
-    bores: arrays.map(network.pipes, pipe => some(pipe.bore)),
+  var notebook = Notebook {}
+  for grate, cover in network.feeds { notebook.feeds[grate] = cover }
+  for cover, pipe in network.pipes {
+    notebook.outlets[cover] = pipe.outlet
+    notebook.bores[cover] = pipe.bore
   }
+
+  notebook
 }
 
 // One beat with an ear to a cover. It gives the pipe's bore and outlet first, and then the grates

@@ -1,5 +1,4 @@
 // One storm, from the first drop to the last, and what the street worker does in it.
-import arrays
 import random { Rng }
 import ./flood { Flood }
 import ./network { Network }
@@ -107,7 +106,9 @@ pub fn Shift.advance(edit self) {
     if @leaves[grate] < max_leaves { @leaves[grate] += 1 }
   }
 
-  @flood.advance(weather.rainfall(@beat), arrays.map(@leaves, intake), @sandbags)
+  var intakes: flood.ByGrate = [0; town.grate_count]
+  for grate, leaves in @leaves { intakes[grate] = intake(leaves) }
+  @flood.advance(weather.rainfall(@beat), intakes, @sandbags)
   @beat += 1
 
   if @notebook.watch(@flood, @worker) is some(seen) { @latest_finding = seen }
