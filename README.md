@@ -34,7 +34,7 @@ It needs a UTF-8 terminal of at least 80 by 24, and looks best with 256 colors.
 - The sandbags on the barrow and on the ground always come to four.
 
 ## What's only tested
-Where the water runs, that a burst comes out at its own cover, that pipes run downhill, what listening and watching reveal, the keys, and all that's drawn, including that the opening screen gives away no pipe. So is the balance: in src/balance.tests, scripted players show over 16 storms that storing the rain beats raking everything, and that knowing the pipes does better still. Not every storm is known to have a perfect finish. Indexes and arithmetic that the compiler can't prove safe are checked at run time.
+Where the water runs, that a burst comes out at its own cover, that pipes run downhill, what listening and watching reveal, the keys, and all that's drawn, including that the opening screen gives away no pipe. So is the balance: in src/balance.tests, scripted players show over 16 storms that storing the rain beats raking everything and staying in bed. They don't show that knowing the pipes helps: a storing player who never looks at them does as well as one who peeks at their flows. Not every storm is known to have a perfect finish. Indexes and arithmetic that the compiler can't prove safe are checked at run time.
 
 ## The code
 | In src/ | What it has |

@@ -10,7 +10,8 @@ type Habit =
   | rake_dips        // Keeps clear only the grates in front of houses.
   | store            // Also turns the lanes into the basins, and chokes the other grates.
   | store_and_drain  // Also lets the basins down between cloudbursts.
-  | know_the_pipes   // Also suits each grate's leaves to the pipes below it.
+  | trickle          // Stores, but lets the slopes trickle, and the basins between cloudbursts.
+  | peek_at_flows    // Stores, and suits each grate's leaves to the hidden pipes below it.
 
 const beats_to_think = 5
 const dams = [(6, 4), (21, 4), (16, 9), (6, 14)]
@@ -53,7 +54,7 @@ fn is_lull(beat: Size) -> Bool {
   weather.rainfall(beat) < 100 and weather.rainfall(beat + 60) < 100
 }
 
-// This looks at the network, as someone who had listened at every cover could.
+// This is more than a player can know, since the notebook shows a pipe's bore and never its flow.
 fn least_flow_below(shift: Shift, grate: GrateId) -> Int {
   network = shift.flood.network
   var cover = network.feeds[grate], least = network.pipes[cover].flow
@@ -74,11 +75,12 @@ fn wanted_leaves(habit: Habit, shift: Shift, grate: GrateId) -> Leaves {
     :rake_dips => if site == :dip { 0 } else { shift.leaves[grate] }
     _ if site == :dip => 0
     :store_and_drain if site == :basin and is_ponded and is_lull(shift.beat) => 1
-    :know_the_pipes if site == :basin and is_ponded and is_lull(shift.beat) => {
+    :trickle if site == :slope or (is_ponded and is_lull(shift.beat)) => 2
+    :peek_at_flows if site == :basin and is_ponded and is_lull(shift.beat) => {
       if least_flow_below(shift, grate) >= 25 { 1 } else { 2 }
     }
-    :know_the_pipes if site == :slope and least_flow_below(shift, grate) >= 25 => 2
-    :store | :store_and_drain | :know_the_pipes => 3
+    :peek_at_flows if site == :slope and least_flow_below(shift, grate) >= 25 => 2
+    :store | :store_and_drain | :trickle | :peek_at_flows => 3
   }
 }
 
@@ -104,7 +106,7 @@ fn tend(edit shift: Shift, habit: Habit, grate: GrateId) {
 
 fn play(habit: Habit, seed: u32) -> Shift {
   var shift = Shift.new(seed)
-  if habit is :store | :store_and_drain | :know_the_pipes {
+  if habit is :store | :store_and_drain | :trickle | :peek_at_flows {
     for (column, row) in dams {
       walk_to(edit shift, town.tile_at(column, row))
       carry_out(edit shift, :sandbag)
@@ -123,17 +125,31 @@ fn damage(habit: Habit, seed: Int) -> Int { play(habit, u32(seed)).flood.cellars
 
 const storms = 16
 
+// This doesn't show that knowing the pipes pays. The two best habits both use other leaves than
+// store_and_drain does, and the one that never looks at a pipe does as well as the one that peeks.
 test "over many storms, each better habit lets less into the cellars" {
   set_time_limit(120s)
   totals = Habit.all.map(habit => List.filled_by(storms, seed => damage(habit, seed)).sum())
-  for index in 1..totals.size { expect totals[index] < totals[index - 1] }
+  for (better, worse) in [
+    (Habit.rake_everything, Habit.stay_in_bed),
+    (:rake_dips, :rake_everything),
+    (:store, :rake_dips),
+    (:store_and_drain, :store),
+    (:trickle, :store_and_drain),
+    (:peek_at_flows, :store_and_drain),
+  ] {
+    expect totals[Int(better)] < totals[Int(worse)]
+  }
 }
 
 test "in each storm, storing beats raking every grate and staying in bed" {
   set_time_limit(120s)
   seed = each(0..storms)
-  stored = damage(:know_the_pipes, seed)
+  stored = max(damage(:trickle, seed), damage(:peek_at_flows, seed))
   expect 2 * stored < damage(:rake_everything, seed) and 4 * stored < damage(:stay_in_bed, seed)
 }
 
-test "good play can keep every cellar dry" { expect damage(:know_the_pipes, 0) == 0 }
+test "in some storms, every cellar can be kept dry" {
+  expect damage(:trickle, 12) == 0
+  expect damage(:peek_at_flows, 0) == 0
+}
