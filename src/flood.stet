@@ -40,7 +40,15 @@ pub type Flood {
       and (@spouts[cover] == 0 or @pipes[cover] == @network.pipes[cover].capacity)
   }
 
+  // A cellar holds 500 units at most, and never drains.
+  claim every units in @cellars { units <= 500 }
+  claim every method { none_drained(old @cellars, @cellars) }
+
   claim every method { @network == old @network }
+
+pub spec fn none_drained(earlier: ByHouse, later: ByHouse) -> Bool {
+  every house in 0..town.house_count { later[house] >= earlier[house] }
+}
 
 pub fn Flood.new(network: Network) -> Flood { Flood { network } }
 
@@ -190,6 +198,10 @@ fn burst(network: Network, edit pipes: ByCover, edit streets: ByTile) -> ByCover
 
 fn seep(edit streets: ByTile, edit cellars: ByHouse) {
   claim streets.sum() + cellars.sum() == (old streets).sum() + (old cellars).sum()
+  claim none_drained(old cellars, cellars)
+  claim every house in 0..town.house_count {
+    cellars[house] <= max((old cellars)[house], cellar_capacity)
+  }
 
   for house in 0..town.house_count {
     doorstep = town.doorsteps[house]

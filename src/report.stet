@@ -5,6 +5,10 @@ import ./shift { Shift }
 pub data Report { dry_cellars: Size, damage: Units, idle_dry_cellars: Size, idle_damage: Units }
 
 pub fn Report.new(worked: Shift) -> Report {
+  // The score is the water in the worker's own cellars.
+  claim result.damage == worked.flood.cellars.sum()
+  claim result.dry_cellars == worked.flood.cellars.count(units => units == 0)
+
   var idle = Shift.new(worked.seed)
   while not idle.is_over() { idle.advance() }
   Report {
@@ -25,6 +29,9 @@ pub table Verdict | stars: Size | headline: Str {
 }
 
 pub fn Report.verdict(self) -> Verdict {
+  // Only dry cellars earn five stars.
+  claim (result.stars == 5) == (@damage == 0)
+
   if @damage == 0 { return :perfect }
   if @damage >= @idle_damage { return :useless }
   match 100 * @damage / @idle_damage {

@@ -79,6 +79,9 @@ pub type Shift {
   // The hidden network never changes during a storm.
   claim every method { @flood.network == old @flood.network }
 
+  // Nothing that the worker does drains a cellar.
+  claim every method { flood.none_drained(old @flood.cellars, @flood.cellars) }
+
   // No sandbag is lost or made.
   claim @barrow + @sandbags.size == sandbag_count
 
