@@ -79,6 +79,13 @@ pub type Shift {
   // The hidden network never changes during a storm.
   claim every method { @flood.network == old @flood.network }
 
+  // Only a beat moves the clock or the water, and the clock stops at the storm's end.
+  claim every method except [advance] { @beat == old @beat and @flood == old @flood }
+  claim @beat <= weather.storm_beats
+
+  // The rain that the flood accounts for is all that the weather has brought so far.
+  claim @flood.fallen == weather.rain_before(@beat)
+
   // Nothing that the worker does drains a cellar.
   claim every method { flood.none_drained(old @flood.cellars, @flood.cellars) }
 
@@ -103,6 +110,8 @@ pub fn Shift.is_over(self) -> Bool { @beat >= weather.storm_beats }
 
 // Lets one beat pass.
 pub fn Shift.advance(edit self) {
+  claim @beat == min(old @beat + 1, weather.storm_beats)
+
   if @is_over() { return }
   if @wind.below(beats_per_gust) == 0 {
     grate = @wind.below(town.grate_count)

@@ -33,8 +33,16 @@ pub fn rainfall(beat: Size) -> Size {
   from + (to - from) * (beat - start) / (end - start)
 }
 
+// All the rain of a storm's first beats.
+pub spec fn rain_before(beat: Int) -> Int { range_list(0, beat).sum(earlier => rainfall(earlier)) }
+
 test "the rain follows its points, and has stopped before the storm ends" {
   for (beat, units) in rain_points { expect rainfall(beat) == units }
   expect rainfall(110) == 30
   expect rainfall(storm_beats - 1) == 0
+}
+
+test "a whole storm brings 122,265 units, and never more in a beat than the forecast can show" {
+  rain = List.filled_by(storm_beats, beat => rainfall(beat))
+  expect rain.sum() == 122_265 and rain.max() == heaviest_rain
 }
