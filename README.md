@@ -29,7 +29,7 @@ It needs a UTF-8 terminal of at least 80 by 24, and looks best with 256 colors.
 - Every whole unit of rain that the weather has brought so far is on the streets, in the pipes, in a cellar or out to the river.
 - A manhole bursts only when its pipe is overloaded, and only the excess comes out. No pipe ends a beat over its capacity, and no other water comes back up.
 - A cellar never drains, and holds 500 units at most. The report counts just the water in the cellars, and gives five stars exactly when there's none.
-- The network never changes during a storm.
+- The network never changes during a storm. Whatever keys are pressed, the report can't come and new pipes can't be laid until the storm has run to its last beat.
 - Every pipe leads to the river, with no loops.
 - Whatever the notebook holds is true of the network.
 - The sandbags on the barrow and on the ground always come to four.

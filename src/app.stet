@@ -1,6 +1,8 @@
 // The state of the interface around a storm. It knows nothing about keys or drawing.
+import ./flood
 import ./report { Report }
 import ./shift { Order, Outcome, Seed, Shift }
+import ./weather
 
 // Enough for a few quick taps, and too few for the worker to run on after the player has stopped.
 const max_waiting = 3
@@ -17,8 +19,20 @@ pub type App {
   pub shows_pipes: Bool = false,
   waiting: List<Order> = [],
 }
+  // The phase `over` means that the storm has run to its last beat, and its report isn't stale.
+  claim if @phase is :over(report) {
+    @shift.beat == weather.storm_beats and report.damage == @shift.flood.cellars.sum()
+  }
+
   // Only starting a storm lays other pipes.
-  claim every method except [start_storm] { @shift.flood.network == old @shift.flood.network }
+  claim every method except [start_storm] { is_same_storm(old @shift, @shift) }
+
+// The pipes are the same, and neither the clock nor a cellar has gone back.
+pub spec fn is_same_storm(earlier: Shift, later: Shift) -> Bool {
+  later.flood.network == earlier.flood.network
+    and later.beat >= earlier.beat
+    and flood.none_drained(earlier.flood.cellars, later.flood.cellars)
+}
 
 pub fn App.new(seed: Seed) -> App { App { shift: Shift.new(seed) } }
 
@@ -30,6 +44,9 @@ pub fn App.give(edit self, order: Order) {
 }
 
 pub fn App.tick(edit self) {
+  // Nobody is left working in a storm that has ended.
+  claim if @shift.beat == weather.storm_beats { @phase is :over(_) }
+
   if @phase is :over(_) { return }
   @shift.advance()
   @work()
@@ -49,6 +66,8 @@ pub fn App.resume(edit self) {
 
 // The map is put away, because after a storm it takes the report's place.
 fn App.finish(edit self) {
+  proved require @shift.is_over()
+
   @phase = :over(Report.new(@shift))
   @shows_pipes = false
 }

@@ -15,3 +15,14 @@ test "quick taps are carried out in order" {
   for _ in 0..4 { app.tick() }
   expect app.shift.worker == town.tile_at(12, 2) and app.last_outcome == :raked(1)
 }
+
+test "the report comes on the storm's last beat, and not before" {
+  var app = App.new(1)
+  app.resume()
+  for _ in 1..weather.storm_beats { app.tick() }
+  app.pause()
+  app.resume()
+  expect app.phase == :working
+  app.tick()
+  expect app.phase is :over(_)
+}

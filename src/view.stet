@@ -1,7 +1,7 @@
 // What the screen shows, and what each key does.
 import extra/term_ui as ui
 import extra/tui { Frame, Key }
-import ./app { App, Phase }
+import ./app { App, Phase, is_same_storm }
 import ./cards
 import ./palette { ink }
 import ./panel
@@ -22,6 +22,9 @@ const walking_keys: [(Key, Char, Direction); 4] = [
 
 // This runs again after every key or timer, so it changes the state only inside a handler.
 pub fn show(edit app: App) {
+  // No key or timer swaps a storm for another before its last beat.
+  claim if old app.shift.beat < weather.storm_beats { is_same_storm(old app.shift, app.shift) }
+
   ui.with_size((columns, rows) => {
     if columns < screen_columns or rows < screen_rows {
       ui.text("The storm is waiting for a window of at least {screen_columns} by {screen_rows}.")

@@ -165,6 +165,14 @@ test "r plays the same storm again, and n the next one" {
   expect player.screen().contains("●1 ?")
 }
 
+test "r and n do nothing during a storm, even in a pause or on the help page" {
+  var player = Player.new()
+  player.press("b")
+  player.press(each("", "p", "?"))
+  player.press("rn")
+  expect player.app.shift.seed == 1 and player.app.shift.sandbags.size == 1
+}
+
 test "any keys can be pressed at any point in a storm" (seed: u32, hurries: u8, choices: List<u8>) {
   set_time_limit(120s)
   var player = Player.new(seed)
