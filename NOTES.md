@@ -22,7 +22,7 @@
 - Up to three orders wait while the worker is busy, and any more are dropped.
 - Listening goes on until the next order. A grate that's choked or dry can't be heard.
 - A rattling or burst cover within 12 tiles gives away one thing that runs into it about once a second.
-- A sandbag can't go on a grate or a cover, and water that's deep enough runs over one.
+- A sandbag can't go on a grate or a cover, and water that's deep enough runs over one. One doorstep on Water Street is also grate o, so that house can't be sandbagged.
 - A cellar holds 500 units, and never drains. The river wall keeps the streets from draining except by the pipes.
 - Water left in a park or on a street when the storm ends costs nothing.
 - Playing a storm again starts with a blank notebook. Nothing is saved.

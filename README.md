@@ -27,7 +27,7 @@ It needs a UTF-8 terminal of at least 80 by 24, and looks best with 256 colors.
 
 ## What's proved
 - Every whole unit of rain that the weather has brought so far is on the streets, in the pipes, in a cellar or out to the river.
-- A manhole bursts only when its pipe is overloaded, and only the excess comes out. No pipe ends a beat over its capacity, and no other water comes back up.
+- A manhole bursts only when its pipe is overloaded, and only the excess comes out. In every beat, a cover spouts exactly what its pipe held, plus what ran in from its own grates and the pipes above, less what it passed on and what it can hold. That water lands on the cover's own tile, and no other water comes back up.
 - A cellar never drains, and holds 500 units at most. The report counts just the water in the cellars, and gives five stars exactly when there's none.
 - The network never changes during a storm. Whatever keys are pressed, the report can't come and new pipes can't be laid until the storm has run to its last beat.
 - Every pipe leads to the river, with no loops.
@@ -35,7 +35,7 @@ It needs a UTF-8 terminal of at least 80 by 24, and looks best with 256 colors.
 - The sandbags on the barrow and on the ground always come to four.
 
 ## What's only tested
-Where the water runs, that a burst comes out at its own cover, that pipes run downhill, what listening and watching reveal, the keys, and all that's drawn, including that the opening screen gives away no pipe. So is the balance: in src/balance.tests, scripted players show over 16 storms that storing the rain beats raking everything and staying in bed. They don't show that knowing the pipes helps: a storing player who never looks at them does as well as one who peeks at their flows. Not every storm is known to have a perfect finish. Indexes and arithmetic that the compiler can't prove safe are checked at run time.
+Where the water runs, that pipes run downhill, what listening and watching reveal, the keys, and all that's drawn, including that the opening screen gives away no pipe. So is the balance: in src/balance.tests, scripted players show over 16 storms that storing the rain beats raking everything and staying in bed. They don't show that knowing the pipes helps: a storing player who never looks at them does as well as one who peeks at their flows. Not every storm is known to have a perfect finish. Indexes and arithmetic that the compiler can't prove safe are checked at run time.
 
 ## The code
 | In src/ | What it has |

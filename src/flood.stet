@@ -61,20 +61,69 @@ pub fn Flood.advance(edit self, rain: Units, intakes: ByGrate, sandbags: [Tile])
   claim @river >= old @river
   claim every grate in 0..town.grate_count { @swallowed[grate] <= intakes[grate] }
 
-  rain_on(edit @streets, @fallen, rain)
+  // A pipe's load is what it held, plus what its grates and the pipes above gave it, less what it
+  // passed on. Its manhole spouts exactly the part of that load that it can't hold.
+  claim every cover in 0..town.cover_count {
+    load = load_on(@network, old @pipes, @swallowed, cover)
+    @spouts[cover] == max(load - @network.pipes[cover].capacity, 0)
+      and @pipes[cover] == load - @spouts[cover]
+  }
+
+  // Once the rain has run off, a tile gains only its own cover's spout, and loses only what its own
+  // grate and its own cellar took.
+  claim every tile in 0..town.tile_count {
+    @streets[tile]
+      == after_runoff(old @streets, old @fallen, rain, sandbags)[tile]
+        + at_cover(@spouts, tile)
+        - at_grate(@swallowed, tile)
+        - (at_door(@cellars, tile) - at_door(old @cellars, tile))
+  }
+
+  @streets = after_runoff(@streets, @fallen, rain, sandbags)
   @fallen += rain
-
-  var ground = copy town.ground
-  for tile in sandbags { ground[tile] += sandbag_height }
-
-  // Twice, so that a lane can carry a cloudburst without backing up.
-  run_downhill(ground, edit @streets)
-  run_downhill(ground, edit @streets)
-
   @swallowed = swallow(@network, intakes, edit @streets, edit @pipes)
   @river += carry(@network, edit @pipes)
   @spouts = burst(@network, edit @pipes, edit @streets)
   seep(edit @streets, edit @cellars)
+}
+
+// What a pipe is left to hold at the end of a beat that began with `held` in the pipes.
+spec fn load_on(network: Network, held: ByCover, swallowed: ByGrate, cover: CoverId) -> Int {
+  fed = range_list(0, town.cover_count).map(pipe => held[pipe] + fed_to(network, swallowed, pipe))
+  fed[cover] + passed_to(network, fed, cover, 0) - passed_on(network, fed, cover)
+}
+
+// What a pipe gets from its own grates.
+spec fn fed_to(network: Network, swallowed: ByGrate, cover: Int) -> Int {
+  range_list(0, town.grate_count)
+    .sum(grate => if network.feeds[grate] == cover { swallowed[grate] } else { 0 })
+}
+
+spec fn passed_on(network: Network, pipes: [Int], cover: CoverId) -> Int {
+  min(pipes.get(cover) else 0, network.pipes[cover].flow)
+}
+
+// What a pipe gets from those that run into it, counting the pipes from `first` on.
+spec fn passed_to(network: Network, pipes: [Int], cover: CoverId, first: Size) -> Int {
+  range_list(first, town.cover_count).sum(above => {
+    if network.pipes[above].outlet == :cover(cover) { passed_on(network, pipes, above) } else { 0 }
+  })
+}
+
+// Each of these picks out the amount that belongs to one tile, which is 0 for most.
+spec fn at_cover(amounts: ByCover, tile: Int) -> Int {
+  range_list(0, town.cover_count)
+    .sum(cover => if town.covers[cover] == tile { amounts[cover] } else { 0 })
+}
+
+spec fn at_grate(amounts: ByGrate, tile: Int) -> Int {
+  range_list(0, town.grate_count)
+    .sum(grate => if town.grates[grate].tile == tile { amounts[grate] } else { 0 })
+}
+
+spec fn at_door(amounts: ByHouse, tile: Int) -> Int {
+  range_list(0, town.house_count)
+    .sum(house => if town.doorsteps[house] == tile { amounts[house] } else { 0 })
 }
 
 pub fn Flood.dry_cellars(self) -> Size { @cellars.count(units => units == 0) }
@@ -86,6 +135,26 @@ pub type Strain = quiet | rattling | bursting
 pub fn Flood.strain(self, cover: CoverId) -> Strain {
   if @spouts[cover] > 0 { return :bursting }
   if 2 * @pipes[cover] > @network.pipes[cover].capacity { :rattling } else { :quiet }
+}
+
+// The streets once a beat's rain has fallen on them and run downhill.
+fn after_runoff(
+  take streets: ByTile,
+  fallen_before: Units,
+  rain: Units,
+  sandbags: [Tile],
+) -> ByTile {
+  claim result.sum() == (old streets).sum() + rain
+
+  rain_on(edit streets, fallen_before, rain)
+
+  var ground = copy town.ground
+  for tile in sandbags { ground[tile] += sandbag_height }
+
+  // Twice, so that a lane can carry a cloudburst without backing up.
+  run_downhill(ground, edit streets)
+  run_downhill(ground, edit streets)
+  streets
 }
 
 // The tiles that take turns to get a unit of rain. A street is listed more often than a basin,
@@ -142,6 +211,13 @@ fn swallow(
   claim streets.sum() == (old streets).sum() - result.sum()
   claim pipes.sum() == (old pipes).sum() + result.sum()
   claim every grate in 0..town.grate_count { result[grate] <= intakes[grate] }
+  claim every cover in 0..town.cover_count {
+    pipes[cover] == (old pipes)[cover] + fed_to(network, result, cover)
+  }
+
+  claim every tile in 0..town.tile_count {
+    streets[tile] == (old streets)[tile] - at_grate(result, tile)
+  }
 
   var swallowed: ByGrate = [0; town.grate_count]
   for grate in 0..town.grate_count {
@@ -158,9 +234,23 @@ fn swallow(
 // Returns what reached the river. The lowest pipes go first, so water passes through one in a beat.
 fn carry(network: Network, edit pipes: ByCover) -> Units {
   claim pipes.sum() == (old pipes).sum() - result
+  claim every cover in 0..town.cover_count {
+    pipes[cover]
+      == (old pipes)[cover]
+        + passed_to(network, old pipes, cover, 0)
+        - passed_on(network, old pipes, cover)
+  }
 
   var to_river: Units = 0
   for cover in reverse 0..town.cover_count {
+    invariant every above in 0..cover { pipes[above] == (old pipes)[above] }
+    invariant every pipe in 0..town.cover_count {
+      pipes[pipe]
+        == (old pipes)[pipe]
+          + passed_to(network, old pipes, pipe, cover)
+          - if pipe >= cover { passed_on(network, old pipes, pipe) } else { 0 }
+    }
+
     amount = min(pipes[cover], network.pipes[cover].flow)
     pipes[cover] -= amount
     match network.pipes[cover].outlet {
@@ -182,6 +272,9 @@ fn burst(network: Network, edit pipes: ByCover, edit streets: ByTile) -> ByCover
 
   claim pipes.sum() == (old pipes).sum() - result.sum()
   claim streets.sum() == (old streets).sum() + result.sum()
+  claim every tile in 0..town.tile_count {
+    streets[tile] == (old streets)[tile] + at_cover(result, tile)
+  }
 
   var spouts: ByCover = [0; town.cover_count]
   for cover in 0..town.cover_count {
@@ -198,18 +291,30 @@ fn burst(network: Network, edit pipes: ByCover, edit streets: ByTile) -> ByCover
 
 fn seep(edit streets: ByTile, edit cellars: ByHouse) {
   claim streets.sum() + cellars.sum() == (old streets).sum() + (old cellars).sum()
+  claim every tile in 0..town.tile_count {
+    streets[tile] + at_door(cellars, tile) == (old streets)[tile] + at_door(old cellars, tile)
+  }
+
   claim none_drained(old cellars, cellars)
   claim every house in 0..town.house_count {
     cellars[house] <= max((old cellars)[house], cellar_capacity)
   }
 
   for house in 0..town.house_count {
+    invariant every tile in 0..town.tile_count {
+      streets[tile] + at_door(cellars, tile) == (old streets)[tile] + at_door(old cellars, tile)
+    }
+
     doorstep = town.doorsteps[house]
     over_sill = streets[doorstep] - sill_height
     amount = min(min(over_sill, max_seep), cellar_capacity - cellars[house])
     if amount > 0 {
       streets[doorstep] -= amount
+      spec before = cellars
       cellars[house] += amount
+      prove every tile in 0..town.tile_count {
+        at_door(cellars, tile) == at_door(before, tile) + if tile == doorstep { amount } else { 0 }
+      }
     }
   }
 }

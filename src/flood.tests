@@ -74,6 +74,24 @@ test "a full pipe holds, and one more unit comes out at its own cover" {
   expect streets == streets_with(town.covers[cover], extra)
 }
 
+test "in a whole beat, a pipe that's fed to the brim holds, and any more lands on its own cover" {
+  var flood = flood_for(1), intakes = all_choked
+  grate = each(0..town.grate_count)
+  extra = each(0, 1, 150)
+  cover = flood.network.feeds[grate]
+  pipe = flood.network.pipes[cover]
+  flood = Flood { ..flood, streets: streets_with(town.grates[grate].tile, 90_000), fallen: 90_000 }
+  var choked = copy flood
+  choked.advance(0, all_choked, [])
+
+  intakes[grate] = pipe.capacity + pipe.flow + extra
+  flood.advance(0, intakes, [])
+  expect flood.pipes[cover] == pipe.capacity
+  expect flood.spouts[cover] == extra and flood.spouts.sum() == extra
+  expect flood.streets[town.covers[cover]] == choked.streets[town.covers[cover]] + extra
+  expect flood.strain(cover) == if extra > 0 { :bursting } else { :rattling }
+}
+
 test "a pipe passes its flow to its own outlet" {
   network = flood_for(1).network
   cover = each(0..town.cover_count)

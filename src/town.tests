@@ -32,6 +32,14 @@ test "doors and covers are on streets, and each grate is on the kind of site tha
   }
 }
 
+// The flood's claims rely on this to say whose water a tile gains or loses.
+test "a cover has its tile to itself, and no two grates or two doors share one" {
+  (drains, doors) = (Set.of(grates.map(grate => grate.tile)), Set.of(doorsteps))
+  expect Set.of(covers).size == cover_count
+  expect drains.size == grate_count and doors.size == house_count
+  expect covers.all(tile => not drains.has(tile) and not doors.has(tile))
+}
+
 test "the edge of the map doesn't wrap" {
   expect neighbor(tile_at(0, 2), :left) is none and neighbor(tile_at(27, 2), :right) is none
   expect neighbor(tile_at(6, 2), :down) == tile_at(6, 3)
