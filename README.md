@@ -31,7 +31,7 @@ It needs a UTF-8 terminal of at least 80 by 24, and looks best with 256 colors.
 - A cellar never drains, and holds 500 units at most. The report counts just the water in the cellars, and gives five stars exactly when there's none.
 - The network never changes during a storm. Whatever keys are pressed, the report can't come and new pipes can't be laid until the storm has run to its last beat.
 - Every pipe leads to the river, with no loops.
-- Whatever the notebook holds is true of the network.
+- Whatever the notebook holds is true of the network. It starts each storm blank, and until the last beat it loses nothing, and gains only what can be heard at the cover where the worker is listening, or what runs into a cover that's rattling or burst within 12 tiles.
 - The sandbags on the barrow and on the ground always come to four.
 
 ## What's only tested

@@ -24,6 +24,9 @@ pub type App {
     @shift.beat == weather.storm_beats and report.damage == @shift.flood.cellars.sum()
   }
 
+  // The screen says how full a pipe is only while the worker is listening to it.
+  claim if @last_outcome is :knelt(cover) { @shift.listening_at == cover }
+
   // Only starting a storm lays other pipes.
   claim every method except [start_storm] { is_same_storm(old @shift, @shift) }
 
@@ -74,6 +77,7 @@ fn App.finish(edit self) {
 
 pub fn App.start_storm(edit self, seed: Seed) {
   proved require @phase is :over(_)
+  claim @shift.beat == 0 and @shift.notebook.is_blank()
 
   self = App { phase: :working, shift: Shift.new(seed) }
 }

@@ -27,11 +27,63 @@ pub spec fn Notebook.is_true_of(self, network: Network) -> Bool {
     }
 }
 
+pub spec fn Notebook.is_blank(self) -> Bool {
+  (every feed in @feeds { feed is none })
+    and every cover in 0..town.cover_count { @outlets[cover] is none and @bores[cover] is none }
+}
+
+pub spec fn Notebook.has(self, finding: Finding) -> Bool {
+  match finding {
+    :feed(grate, cover) => @feeds[grate] == cover
+    :outlet(cover, outlet) => @outlets[cover] == outlet
+  }
+}
+
+// Nothing in `earlier` has been rubbed out or changed.
+pub spec fn Notebook.keeps(self, earlier: Notebook) -> Bool {
+  (every grate, feed in earlier.feeds { feed is none or @feeds[grate] == feed })
+    and (every cover, outlet in earlier.outlets { outlet is none or @outlets[cover] == outlet })
+    and every cover, bore in earlier.bores { bore is none or @bores[cover] == bore }
+}
+
+// Each note that `earlier` lacks could be heard with an ear to the cover `ear`, or is of something
+// that runs into a cover that can be seen rattling from the tile `eye`.
+pub spec fn Notebook.is_earned_since(
+  self,
+  earlier: Notebook,
+  flood: Flood,
+  ear: CoverId?,
+  eye: Tile?,
+) -> Bool {
+  (every grate in 0..town.grate_count {
+    cover = flood.network.feeds[grate]
+    @feeds[grate] == earlier.feeds[grate]
+      or (flood.swallowed[grate] > 0 and (ear == cover or is_seen_rattling(flood, eye, cover)))
+  })
+    and (every cover in 0..town.cover_count {
+      @outlets[cover] == earlier.outlets[cover]
+        or ear == cover
+        or (flood.network.pipes[cover].outlet is :cover(next)
+          and is_seen_rattling(flood, eye, next))
+    })
+    and every cover in 0..town.cover_count { @bores[cover] == earlier.bores[cover] or ear == cover }
+}
+
+spec fn is_seen_rattling(flood: Flood, eye: Tile?, cover: CoverId) -> Bool {
+  eye is some(tile)
+    and town.distance(tile, town.covers[cover]) <= 12
+    and (flood.spouts[cover] > 0 or 2 * flood.pipes[cover] > flood.network.pipes[cover].capacity)
+}
+
 pub fn Notebook.new() -> Notebook { Notebook {} }
 
 // The whole network, which is shown once the storm is over.
 pub fn Notebook.complete(network: Network) -> Notebook {
   claim result.is_true_of(network)
+  claim every feed in result.feeds { feed is not none }
+  claim every cover in 0..town.cover_count {
+    result.outlets[cover] is not none and result.bores[cover] is not none
+  }
 
   var notebook = Notebook {}
   for grate, cover in network.feeds { notebook.feeds[grate] = cover }
@@ -46,7 +98,10 @@ pub fn Notebook.complete(network: Network) -> Notebook {
 // One beat with an ear to a cover. It gives the pipe's bore and outlet first, and then the grates
 // that are running into it, one at a time.
 pub fn Notebook.listen(edit self, flood: Flood, cover: CoverId) -> Finding? {
-  claim if (old self).is_true_of(flood.network) { @is_true_of(flood.network) }
+  claim if (old self).is_true_of(flood.network) { @is_true_of(flood.network) and @keeps(old self) }
+  claim @is_earned_since(old self, flood, cover, none)
+  claim @bores[cover] is not none and @outlets[cover] is not none
+  claim if result is some(finding) { @has(finding) }
 
   pipe = flood.network.pipes[cover]
   @bores[cover] = pipe.bore
@@ -58,6 +113,8 @@ pub fn Notebook.listen(edit self, flood: Flood, cover: CoverId) -> Finding? {
 // One beat of watching the covers in sight. A rattle gives away what's running into its pipe.
 pub fn Notebook.watch(edit self, flood: Flood, worker: Tile) -> Finding? {
   claim if (old self).is_true_of(flood.network) { @is_true_of(flood.network) }
+  claim @keeps(old self) and @is_earned_since(old self, flood, none, worker)
+  claim if result is some(clue) { @has(clue) }
 
   for cover in 0..town.cover_count {
     if flood.strain(cover) == :quiet or town.distance(worker, town.covers[cover]) > sight {
@@ -77,6 +134,8 @@ pub fn Notebook.watch(edit self, flood: Flood, worker: Tile) -> Finding? {
 // A grate that's choked or dry makes no sound.
 fn Notebook.hear_grate(edit self, flood: Flood, cover: CoverId) -> Finding? {
   claim if (old self).is_true_of(flood.network) { @is_true_of(flood.network) }
+  claim @keeps(old self) and @is_earned_since(old self, flood, cover, none)
+  claim if result is some(finding) { @has(finding) }
 
   for grate in 0..town.grate_count {
     if @feeds[grate] is none

@@ -95,7 +95,16 @@ pub type Shift {
   // The notebook never lies.
   claim @notebook.is_true_of(@flood.network)
 
+  // Only a beat adds to the notebook, and the news is always something that's in it.
+  claim every method except [advance] { @notebook == old @notebook }
+  claim if @latest_finding is some(finding) { @notebook.has(finding) }
+
+  // The worker only listens at a cover that's underfoot or a step away.
+  claim if @listening_at is some(cover) { town.distance(@worker, town.covers[cover]) <= 1 }
+
 pub fn Shift.new(seed: Seed) -> Shift {
+  claim result.beat == 0 and result.notebook.is_blank() and result.listening_at is none
+
   var rng = random.new(seed)
   network = Network.new(edit rng)
   var leaves: [Leaves; town.grate_count] = [0; town.grate_count]
@@ -111,6 +120,18 @@ pub fn Shift.is_over(self) -> Bool { @beat >= weather.storm_beats }
 // Lets one beat pass.
 pub fn Shift.advance(edit self) {
   claim @beat == min(old @beat + 1, weather.storm_beats)
+  claim @worker == old @worker and @listening_at == old @listening_at
+
+  // Until the last beat, the notebook gains only what the worker can hear or see.
+  claim if @beat < weather.storm_beats {
+    @notebook.keeps(old @notebook)
+      and @notebook.is_earned_since(old @notebook, @flood, @listening_at, @worker)
+  }
+
+  // One beat of listening always tells a pipe's bore and outlet.
+  claim if @beat < weather.storm_beats and @listening_at is some(cover) {
+    @notebook.bores[cover] is not none and @notebook.outlets[cover] is not none
+  }
 
   if @is_over() { return }
   if @wind.below(beats_per_gust) == 0 {
@@ -136,6 +157,13 @@ pub fn Shift.is_ready(self) -> Bool { @beat >= @busy_until and not @is_over() }
 // An order takes effect at once, and the worker is then busy for as long as it takes.
 pub fn Shift.obey(edit self, order: Order) -> Outcome {
   require @is_ready()
+
+  // Only an order to listen puts an ear to a cover, and any other takes it away.
+  claim if result is :knelt(cover) {
+    order == :listen and @listening_at == cover
+  } else {
+    @listening_at is none
+  }
 
   @listening_at = none
   outcome = match order {
@@ -164,6 +192,8 @@ pub fn Shift.cover_in_reach(self) -> CoverId? {
 }
 
 fn Shift.walk(edit self, direction: Direction) -> Outcome {
+  proved require @listening_at is none
+
   @worker = town.neighbor(@worker, direction) else sidestep(@worker, direction) else return :blocked
   if @flood.streets[@worker] > flood.sill_height { :waded } else { :walked }
 }

@@ -106,6 +106,28 @@ test "the worker listens until the next order" {
   expect shift.listening_at is none
 }
 
+test "all storm long, a worker who only watches gets at most a clue for six beats of rattling" {
+  var shift = Shift { ..Shift.new(u32(each(0..3))), worker: each(town.covers[0], town.covers[8]) }
+  var beats_rattled = [0; town.cover_count]
+  for _ in 1..weather.storm_beats {
+    shift.advance()
+    for cover, tile in town.covers {
+      if shift.flood.strain(cover) != :quiet and town.distance(shift.worker, tile) <= 12 {
+        beats_rattled[cover] += 1
+      }
+
+      grates = shift.notebook.feeds.count(feed => feed == cover)
+      pipes = shift.notebook.outlets.count(outlet => outlet == :cover(cover))
+      expect grates + pipes <= beats_rattled[cover] / 6
+    }
+  }
+
+  expect (shift.latest_finding is not none) == beats_rattled.any(beats => beats >= 6)
+  expect shift.notebook.bores.all(bore => bore is none)
+  shift.advance()
+  expect shift.notebook.bores.all(bore => bore is not none)
+}
+
 // One key rakes and listens, so it must never be able to mean both.
 test "no tile is within reach of both a grate and a cover" {
   var shift = Shift.new(1)
