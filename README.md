@@ -32,10 +32,11 @@ It needs a UTF-8 terminal of at least 80 by 24, and looks best with 256 colors.
 - The network never changes during a storm. Whatever keys are pressed, the report can't come and new pipes can't be laid until the storm has run to its last beat.
 - Every pipe leads to the river, with no loops.
 - Whatever the notebook holds is true of the network. It starts each storm blank, and until the last beat it loses nothing, and gains only what can be heard at the cover where the worker is listening, or what runs into a cover that's rattling or burst within 12 tiles.
+- The screen shows no pipe that you haven't found. Two games are drawn just the same if they agree on what's above ground, the notebook, which covers rattle or burst, the totals on the panel, and the load and capacity of the pipe that you're listening to.
 - The sandbags on the barrow and on the ground always come to four.
 
 ## What's only tested
-Where the water runs, that pipes run downhill, what listening and watching reveal, the keys, and all that's drawn, including that the opening screen gives away no pipe. So is the balance: in src/balance.tests, scripted players show over 16 storms that storing the rain beats raking everything and staying in bed. They don't show that knowing the pipes helps: a storing player who never looks at them does as well as one who peeks at their flows. Not every storm is known to have a perfect finish. Indexes and arithmetic that the compiler can't prove safe are checked at run time.
+Where the water runs, that pipes run downhill, what listening and watching reveal, the keys, and all that's drawn. So is the balance: in src/balance.tests, scripted players show over 16 storms that storing the rain beats raking everything and staying in bed. They don't show that knowing the pipes helps: a storing player who never looks at them does as well as one who peeks at their flows. Not every storm is known to have a perfect finish. Indexes and arithmetic that the compiler can't prove safe are checked at run time.
 
 ## The code
 | In src/ | What it has |

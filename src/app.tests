@@ -1,4 +1,10 @@
+import ./network { Network }
 import ./town
+
+// The same moment of a game, over other pipes.
+pub fn app_over(app: App, network: Network) -> App {
+  App { ..app, shift: shift.shift_over(app.shift, network) }
+}
 
 test "the first step is taken at once, and a held key adds only one more" {
   var app = App.new(1)

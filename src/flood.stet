@@ -133,8 +133,23 @@ pub type Strain = quiet | rattling | bursting
 
 // A cover rattles once its pipe is over half full.
 pub fn Flood.strain(self, cover: CoverId) -> Strain {
+  claim (result == :bursting) == (@spouts[cover] > 0)
+
   if @spouts[cover] > 0 { return :bursting }
   if 2 * @pipes[cover] > @network.pipes[cover].capacity { :rattling } else { :quiet }
+}
+
+// All that can be told of the pipes without listening. The drawing takes this in place of reading
+// them, which is how it's proved to give nothing else away.
+pub data Signs { strains: [Strain; town.cover_count], in_pipes: Units }
+
+pub fn Flood.signs(self) -> Signs {
+  claim every cover in 0..town.cover_count { result.strains[cover] == @strain(cover) }
+  claim result.in_pipes == @pipes.sum()
+
+  var strains = [Strain.quiet; town.cover_count]
+  for cover in 0..town.cover_count { strains[cover] = @strain(cover) }
+  Signs { strains, in_pipes: @pipes.sum() }
 }
 
 // The streets once a beat's rain has fallen on them and run downhill.

@@ -15,6 +15,9 @@ fn flood_for(seed: u32) -> Flood {
   Flood.new(Network.new(edit rng))
 }
 
+// The same water in other pipes, which have to hold as much.
+pub fn flood_over(flood: Flood, network: Network) -> Flood { Flood { ..flood, network } }
+
 const all_clear: ByGrate = [40; town.grate_count]
 const all_choked: ByGrate = [0; town.grate_count]
 

@@ -3,6 +3,11 @@ fn network_for(seed: u32) -> Network {
   Network.new(edit rng)
 }
 
+// For tests that need a network that no seed lays.
+pub fn network_of(pipes: [Pipe; town.cover_count], feeds: [CoverId; town.grate_count]) -> Network {
+  Network { pipes, feeds }
+}
+
 test "water from every grate goes downhill, and reaches the river from Water Street" (seed: u32) {
   network = network_for(seed)
   for id, grate in town.grates {

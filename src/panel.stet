@@ -1,5 +1,6 @@
 // Draws the panel beside the town: the forecast, where the rain has gone, and the notebook.
 import extra/tui { Frame }
+import ./flood { Signs, Strain, Units }
 import ./palette { ink }
 import ./scene
 import ./shift { Shift }
@@ -9,19 +10,19 @@ import ./words
 
 pub const columns = 23
 
-pub fn draw(shift: Shift) -> Frame {
+pub fn draw(shift: Shift, signs: Signs) -> Frame {
   var frame = palette.blank_frame(columns, scene.rows)
   time_left = words.clock(weather.storm_beats - shift.beat)
   put_pair(edit frame, 0, "Storm {shift.seed}", time_left, ink(palette.white, bold: true))
   draw_forecast(edit frame, 1, shift.beat)
-  draw_account(edit frame, 3, shift)
+  draw_account(edit frame, 3, shift, signs.in_pipes)
 
   dry = shift.flood.dry_cellars()
   put_pair(edit frame, 9, "Dry cellars", "{dry} of {town.house_count}", ink(palette.plaster))
   put_pair(edit frame, 10, "Sandbags", scene.sandbag.repeat(shift.barrow), ink(palette.sand))
 
   frame.put(0, 11, "── pipe ─ to ─ grates ─", ink(palette.faint))
-  for cover in 0..town.cover_count { draw_note(edit frame, 12 + cover, shift, cover) }
+  for cover, strain in signs.strains { draw_note(edit frame, 12 + cover, shift, cover, strain) }
   frame
 }
 
@@ -47,12 +48,12 @@ fn draw_forecast(edit frame: Frame, row: Int, beat: Size) {
   }
 }
 
-fn draw_account(edit frame: Frame, first_row: Int, shift: Shift) {
+fn draw_account(edit frame: Frame, first_row: Int, shift: Shift, in_pipes: Units) {
   flood = shift.flood
   lines = [
     ("Rain so far", flood.fallen, palette.chalk),
     ("  on streets", flood.streets.sum(), palette.stream),
-    ("  in pipes", flood.pipes.sum(), palette.stream),
+    ("  in pipes", in_pipes, palette.stream),
     ("  in cellars", flood.cellars.sum(), palette.alarm),
     ("  to the river", flood.river, palette.stream),
   ]
@@ -62,9 +63,8 @@ fn draw_account(edit frame: Frame, first_row: Int, shift: Shift) {
   }
 }
 
-fn draw_note(edit frame: Frame, row: Int, shift: Shift, cover: CoverId) {
+fn draw_note(edit frame: Frame, row: Int, shift: Shift, cover: CoverId, strain: Strain) {
   notebook = shift.notebook
-  strain = shift.flood.strain(cover)
   mark = "{scene.cover_mark(strain, shift.beat)}{town.cover_label(cover)}"
   frame.put(0, row, mark, scene.cover_style(strain))
   frame.put(3, row, notebook.bores[cover].map(bore => bore.name) else "?", ink(palette.faint))

@@ -13,7 +13,7 @@ pub const rows = town.height
 pub const sandbag = "()"
 
 // Standing at a grate shows its known route, even when the other pipes aren't shown.
-pub fn draw(shift: Shift, shows_pipes: Bool) -> Frame {
+pub fn draw(shift: Shift, signs: flood.Signs, shows_pipes: Bool) -> Frame {
   var frame = Frame.new((columns, rows))
   for tile in 0..town.tile_count { draw_tile(edit frame, shift, tile) }
   draw_street_names(edit frame)
@@ -25,7 +25,7 @@ pub fn draw(shift: Shift, shows_pipes: Bool) -> Frame {
   }
 
   for grate in 0..town.grate_count { draw_grate(edit frame, shift, grate) }
-  for cover in 0..town.cover_count { draw_cover(edit frame, shift, cover) }
+  for cover, strain in signs.strains { draw_cover(edit frame, shift, cover, strain) }
   for tile in shift.sandbags {
     put(edit frame, tile, sandbag, ink(palette.mulch, palette.sand))
   }
@@ -159,9 +159,8 @@ pub table grate_look(leaves: Leaves) -> (Str, Style) {
   3 => ("▓", ink(palette.leaf, palette.mulch, bold: true))
 }
 
-fn draw_cover(edit frame: Frame, shift: Shift, cover: town.CoverId) {
+fn draw_cover(edit frame: Frame, shift: Shift, cover: town.CoverId, strain: flood.Strain) {
   tile = town.covers[cover]
-  strain = shift.flood.strain(cover)
   put(
     edit frame,
     tile,

@@ -2,6 +2,11 @@ const ridge_dip = 1
 
 fn shift_at(tile: Tile) -> Shift { Shift { ..Shift.new(1), worker: tile } }
 
+// The same moment of a storm, over other pipes.
+pub fn shift_over(shift: Shift, network: Network) -> Shift {
+  Shift { ..shift, flood: flood.flood_over(shift.flood, network) }
+}
+
 // Gives an order, and waits until it's done.
 fn Shift.finish(edit self, order: Order) -> Outcome {
   outcome = @obey(order)

@@ -3,9 +3,12 @@ import extra/term_ui as ui
 import extra/tui { Frame, Key }
 import ./app { App, Phase, is_same_storm }
 import ./cards
+import ./flood { Signs }
+import ./network { Network }
 import ./palette { ink }
 import ./panel
 import ./scene
+import ./shift { Shift }
 import ./town { Direction }
 import ./weather
 import ./words
@@ -79,18 +82,26 @@ fn handle_work(edit app: App) {
 }
 
 fn draw(app: App) -> Frame {
+  // The storm's number is on the screen, but the drawing never works the pipes out from it.
+  claim never uses Network.new
+
+  lay_out(app, app.shift.flood.signs(), words.status(app.shift, app.last_outcome))
+}
+
+// `signs` and `status` are all that's read from the pipes themselves.
+fn lay_out(app: App, signs: Signs, status: Str) -> Frame {
   var frame = palette.blank_frame(screen_columns, screen_rows)
   if app.phase == :briefing {
     cards.draw_briefing(edit frame)
     return frame
   }
 
-  frame.put_frame(0, 0, scene.draw(app.shift, app.shows_pipes))
-  frame.put_frame(scene.columns + 1, 0, panel.draw(app.shift))
+  frame.put_frame(0, 0, scene.draw(app.shift, signs, app.shows_pipes))
+  frame.put_frame(scene.columns + 1, 0, panel.draw(app.shift, signs))
   if app.phase is :over(report) {
     if not app.shows_pipes { frame.put_frame(3, 5, cards.draw_report(report)) }
   } else {
-    frame.put(1, scene.rows, words.status(app.shift, app.last_outcome), ink(palette.white))
+    frame.put(1, scene.rows, status, ink(palette.white))
     frame.put(1, scene.rows + 1, words.news(app.shift), ink(palette.foam))
   }
 
@@ -103,4 +114,40 @@ table key_help(phase: Phase) -> Str {
   :briefing or :working => "arrows walk  Space rake/listen  l leaves  b sandbag  m map  p pause  ? help"
   :paused               => "PAUSED   p carry on   m map   ? help   q quit"
   :over(_)              => "m see where the pipes ran   r this storm again   n the next storm   q quit"
+}
+
+// The screen shows no pipe that the worker hasn't found: at any point in a storm, it's the same
+// whatever else lies under the town. Nothing calls this, since it's only here to be proved.
+pub fn hides_unfound_pipes(one: App, other: App) -> ProofOnly<Bool> fails nothing {
+  proved require one.phase == other.phase and one.shows_pipes == other.shows_pipes
+  proved require one.last_outcome == other.last_outcome
+  proved require look_alike(one.shift, other.shift) and sound_alike(one.shift, other.shift)
+  claim result
+
+  (screen, other_screen) = (draw(one), draw(other))
+  proof_only(identical(screen, other_screen))
+}
+
+// This is all that the screen may depend on, besides what's heard.
+pub spec fn look_alike(one: Shift, other: Shift) -> Bool {
+  one.seed == other.seed
+    and one.beat == other.beat
+    and one.leaves == other.leaves
+    and one.worker == other.worker
+    and one.barrow == other.barrow
+    and one.sandbags == other.sandbags
+    and one.notebook == other.notebook
+    and one.latest_finding == other.latest_finding
+    and one.flood.fallen == other.flood.fallen
+    and one.flood.streets == other.flood.streets
+    and one.flood.cellars == other.flood.cellars
+    and one.flood.river == other.flood.river
+    and every cover in 0..town.cover_count { one.flood.strain(cover) == other.flood.strain(cover) }
+}
+
+// Listening also tells how full that one pipe is.
+pub spec fn sound_alike(one: Shift, other: Shift) -> Bool {
+  cover = one.listening_at else return true
+  one.flood.pipes[cover] == other.flood.pipes[cover]
+    and one.flood.network.pipes[cover].capacity == other.flood.network.pipes[cover].capacity
 }

@@ -1,3 +1,6 @@
+import ./app { app_over }
+import ./network { network_of }
+
 type Player { app: App, session: ui.Session }
 
 // Starts past the briefing.
@@ -104,6 +107,43 @@ fn opening_screen(seed: u32) -> Text {
 
 test "before anything is found, the screen is the same whatever lies under the town" {
   expect opening_screen(u32(each(2..10))) == opening_screen(1)
+}
+
+// Keeps what the notebook has, and each pipe's capacity so that the same covers rattle. The rest
+// comes from another storm.
+fn rewired(shift: Shift, seed: u32) -> Network {
+  other = Shift.new(seed).flood.network
+  var feeds = copy other.feeds, pipes = copy other.pipes
+  for grate, found in shift.notebook.feeds { feeds[grate] = found else feeds[grate] }
+  for cover, edit pipe in pipes {
+    pipe.outlet = shift.notebook.outlets[cover] else pipe.outlet
+    pipe.bore = shift.notebook.bores[cover] else pipe.bore
+    pipe.capacity = shift.flood.network.pipes[cover].capacity
+  }
+
+  network_of(pipes, feeds)
+}
+
+test "all through a storm, the screen is the same whatever hasn't been found" {
+  set_time_limit(120s)
+  seed = u32(each(1..4))
+  var player = Player.new(seed)
+  player.press("a")
+
+  // The worker listens at cover 1, rakes grate b, and turns the map on or off, over and over.
+  keys = " ddd aaam"
+  for turn in 0..(weather.storm_beats - 1) / 12 {
+    for _ in 0..2 { player.app.hurry() }
+    player.press("{Char(keys[turn % keys.size])}")
+    other = rewired(player.app.shift, u32(100 + turn))
+    expect other != player.app.shift.flood.network
+    var twin = Player { app: app_over(player.app, other), session: ui.Session.new((80, 24)) }
+    expect twin.screen() == player.screen()
+  }
+
+  expect player.app.shift.beat > weather.storm_beats - 12 and player.app.phase == :working
+  notebook = player.app.shift.notebook
+  expect notebook.outlets[0] is not none and notebook.feeds.any(feed => feed is not none)
 }
 
 test "the storm waits during the briefing and a pause, and no order gets through" {
