@@ -37,7 +37,11 @@ pub spec fn is_same_storm(earlier: Shift, later: Shift) -> Bool {
     and flood.none_drained(earlier.flood.cellars, later.flood.cellars)
 }
 
-pub fn App.new(seed: Seed) -> App { App { shift: Shift.new(seed) } }
+pub fn App.new(seed: Seed) -> App {
+  claim result.shift.beat == 0 and result.shift.notebook.is_blank()
+
+  App { shift: Shift.new(seed) }
+}
 
 // A key that's held repeats faster than the worker walks, so a step isn't queued behind its twin.
 pub fn App.give(edit self, order: Order) {

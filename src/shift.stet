@@ -90,7 +90,7 @@ pub type Shift {
   claim every method { flood.none_drained(old @flood.cellars, @flood.cellars) }
 
   // No sandbag is lost or made.
-  claim @barrow + @sandbags.size == sandbag_count
+  claim @barrow + @sandbags.size == 4
 
   // The notebook never lies.
   claim @notebook.is_true_of(@flood.network)

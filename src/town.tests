@@ -40,6 +40,12 @@ test "a cover has its tile to itself, and no two grates or two doors share one" 
   expect covers.all(tile => not drains.has(tile) and not doors.has(tile))
 }
 
+// The claims about what can be seen and heard measure with this too.
+test "distance counts the steps across and down, and doesn't wrap" {
+  expect distance(tile_at(8, 2), tile_at(5, 7)) == 8 and distance(tile_at(5, 7), tile_at(8, 2)) == 8
+  expect distance(tile_at(27, 2), tile_at(0, 3)) == 28 and distance(covers[0], covers[0]) == 0
+}
+
 test "the edge of the map doesn't wrap" {
   expect neighbor(tile_at(0, 2), :left) is none and neighbor(tile_at(27, 2), :right) is none
   expect neighbor(tile_at(6, 2), :down) == tile_at(6, 3)
