@@ -1,6 +1,7 @@
 # Notes
 
 ## Open questions
+- Should knowing the pipes pay? SPEC.md is built around finding them, but no script so far gains by it. In src/balance.tests, `trickle` never looks at a pipe, and lets a mean of 534 units into cellars over storms 0 to 15, against 538 for `peek_at_flows`. Over storms 100 to 199 it's 541 against 620.
 - SPEC.md lists four places for rain, and none is the ground. So parks soak up nothing, and water in a park or a parking lot counts as on the streets. Should grass take some?
 - SPEC.md doesn't say how a storm is won. Here it ends at a set time, and is judged by the water in cellars, against the same storm with nobody at work.
 

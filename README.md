@@ -36,7 +36,13 @@ It needs a UTF-8 terminal of at least 80 by 24, and looks best with 256 colors.
 - The sandbags on the barrow and on the ground always come to four.
 
 ## What's only tested
-Where the water runs, that pipes run downhill, what listening and watching reveal, the keys, and all that's drawn. So is the balance: in src/balance.tests, scripted players show over 16 storms that storing the rain beats raking everything and staying in bed. They don't show that knowing the pipes helps: a storing player who never looks at them does as well as one who peeks at their flows. Not every storm is known to have a perfect finish. Indexes and arithmetic that the compiler can't prove safe are checked at run time.
+- **The water:** how hard it rains, how it runs over the streets, how much a grate takes and when a cellar starts to fill. Also that pipes run downhill, and that each cover has its tile to itself.
+- **The notebook:** how often a rattle gives a clue, that a running grate does get heard, and how distance is measured.
+- **The report:** the figures for the storm with nobody at work, and the verdicts below five stars.
+- **The screen and the keys:** what each key does, and that what's drawn is right. The proof about hidden pipes stops at the 80 by 24 picture, before it's put on the terminal.
+- **The balance.** In src/balance.tests, scripted players show over 16 storms that storing the rain beats raking everything and staying in bed. They don't show that knowing the pipes helps: a storing player who never looks at them does as well as one who peeks at their flows. Not every storm is known to have a perfect finish.
+
+The proofs don't rule out a crash or a hang. Indexes and arithmetic that the compiler can't prove safe are checked at run time, and so is the rule that a busy worker takes no order.
 
 ## The code
 | In src/ | What it has |
