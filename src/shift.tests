@@ -101,6 +101,12 @@ test "a sandbag can't go on a grate or a cover" {
   expect shift.obey(:sandbag) == :on_ironwork and shift.barrow == sandbag_count
 }
 
+test "the second house on Water Street can be sandbagged" {
+  var shift = shift_at(town.tile_at(10, 17))
+  expect town.doorsteps.has(shift.worker)
+  expect shift.obey(:sandbag) == :laid_sandbag
+}
+
 test "the worker listens until the next order" {
   var shift = shift_at(town.covers[0])
   shift.leaves[ridge_dip] = 0
