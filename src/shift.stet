@@ -165,6 +165,11 @@ pub fn Shift.obey(edit self, order: Order) -> Outcome {
     @listening_at is none
   }
 
+  // Every doorstep takes a sandbag. Only an empty barrow can stand in the way.
+  claim if order == :sandbag and town.doorsteps.has(old @worker) and old @barrow > 0 {
+    result is :laid_sandbag | :lifted_sandbag
+  }
+
   @listening_at = none
   outcome = match order {
     :walk(direction) => @walk(direction)
