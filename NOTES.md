@@ -1,7 +1,7 @@
 # Notes
 
 ## Open questions
-- Should knowing the pipes pay? SPEC.md is built around finding them, but no script so far gains by it. In src/balance.tests, `trickle` never looks at a pipe, and lets a mean of 534 units into cellars over storms 0 to 15, against 538 for `peek_at_flows`. Over storms 100 to 199 it's 541 against 620.
+- Should knowing the pipes pay? SPEC.md is built around finding them, but no script so far gains by it. In src/balance.tests, `trickle` never looks at a pipe, and lets a mean of 662 units into cellars over storms 0 to 999, against 676 for `peek_at_flows`.
 - SPEC.md lists four places for rain, and none is the ground. So parks soak up nothing, and water in a park or a parking lot counts as on the streets. Should grass take some?
 - SPEC.md doesn't say how a storm is won. Here it ends at a set time, and is judged by the water in cellars, against the same storm with nobody at work.
 
@@ -23,7 +23,7 @@
 - Up to three orders wait while the worker is busy, and any more are dropped.
 - Listening goes on until the next order. A grate that's choked or dry can't be heard.
 - A rattling or burst cover within 12 tiles gives away one thing that runs into it about once a second.
-- A sandbag can't go on a grate or a cover, and water that's deep enough runs over one. One doorstep on Water Street is also grate o, so that house can't be sandbagged.
+- A sandbag can't go on a grate or a cover, and water that's deep enough runs over one.
 - A cellar holds 500 units, and never drains. The river wall keeps the streets from draining except by the pipes.
 - Water left in a park or on a street when the storm ends costs nothing.
 - Playing a storm again starts with a blank notebook. Nothing is saved.

@@ -33,7 +33,7 @@ It needs a UTF-8 terminal of at least 80 by 24, and looks best with 256 colors.
 - Every pipe leads to the river, with no loops.
 - Whatever the notebook holds is true of the network. It starts each storm blank, and until the last beat it loses nothing, and gains only what can be heard at the cover where the worker is listening, or what runs into a cover that's rattling or burst within 12 tiles.
 - The screen shows no pipe that you haven't found. Two games are drawn just the same if they agree on what's above ground, the notebook, which covers rattle or burst, the totals on the panel, and the load and capacity of the pipe that you're listening to.
-- The sandbags on the barrow and on the ground always come to four.
+- The sandbags on the barrow and on the ground always come to four, and every doorstep will take one.
 
 ## What's only tested
 - **The water:** how hard it rains, how it runs over the streets, how much a grate takes and when a cellar starts to fill. Also that pipes run downhill, and that each cover has its tile to itself.

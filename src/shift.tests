@@ -101,9 +101,8 @@ test "a sandbag can't go on a grate or a cover" {
   expect shift.obey(:sandbag) == :on_ironwork and shift.barrow == sandbag_count
 }
 
-test "the second house on Water Street can be sandbagged" {
-  var shift = shift_at(town.tile_at(10, 17))
-  expect town.doorsteps.has(shift.worker)
+test "every house can be sandbagged" {
+  var shift = shift_at(each(town.doorsteps))
   expect shift.obey(:sandbag) == :laid_sandbag
 }
 

@@ -176,7 +176,7 @@ pub const grates: [Grate; grate_count] = [
   Grate { tile: tile_at(23, 12), site: :slope, catchment: 9, name: "Market Street east" },
   Grate { tile: tile_at(2, 16), site: :basin, catchment: 0, name: "Bowling Green" },
   Grate { tile: tile_at(17, 16), site: :basin, catchment: 0, name: "Ferry Park" },
-  Grate { tile: tile_at(10, 17), site: :dip, catchment: 22, name: "Water Street west" },
+  Grate { tile: tile_at(11, 17), site: :dip, catchment: 22, name: "Water Street west" },
   Grate { tile: tile_at(25, 17), site: :dip, catchment: 14, name: "Water Street east" },
 ]
 
