@@ -163,6 +163,16 @@ test "a second q quits" {
   expect player.session.has_quit()
 }
 
+test "one q doesn't end a storm from the help page, or from a window that's too small" {
+  var player = Player.new()
+  player.wait(5)
+  if each(true, false) { player.press("?") } else { player.session.resize((79, 24)) }
+  player.press("q")
+  expect not player.session.has_quit() and player.app.phase == :paused
+  player.press("q")
+  expect player.session.has_quit()
+}
+
 test "f lets time fly" {
   var player = Player.new()
   player.session.send_keys("ff")
