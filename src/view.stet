@@ -28,6 +28,11 @@ pub fn show(edit app: App) {
   // No key or timer swaps a storm for another before its last beat.
   claim if old app.shift.beat < weather.storm_beats { is_same_storm(old app.shift, app.shift) }
 
+  // A storm that's under way can only be left from a pause, whatever is on the screen.
+  claim if 0 < old app.shift.beat < weather.storm_beats and old app.phase != :paused {
+    ui.quit never called
+  }
+
   ui.with_size((columns, rows) => {
     if columns < screen_columns or rows < screen_rows {
       ui.text("The storm is waiting for a window of at least {screen_columns} by {screen_rows}.")
