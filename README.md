@@ -17,7 +17,7 @@ It needs a UTF-8 terminal of at least 80 by 24, and looks best with 256 colors.
 | `b` | Lay one of your four sandbags, or lift one |
 | `m` | Draw the pipes that you've found over the town |
 | `f` | Let time fly |
-| `p`, `?`, `q` | Pause, help, quit (twice during a storm) |
+| `p`, `?`, `q` | Pause, help, quit. During a storm `q` pauses first, and quits from the pause |
 | `r`, `n` | After a storm, play it again or play the next one |
 
 - Use the opening drizzle to listen at covers. Later, a rattling cover gives clues to anyone nearby.
@@ -30,6 +30,7 @@ It needs a UTF-8 terminal of at least 80 by 24, and looks best with 256 colors.
 - A manhole bursts only when its pipe is overloaded, and only the excess comes out. In every beat, a cover spouts exactly what its pipe held, plus what ran in from its own grates and the pipes above, less what it passed on and what it can hold. That water lands on the cover's own tile, and no other water comes back up.
 - A cellar never drains, and holds 500 units at most. The report counts just the water in the cellars, and gives five stars exactly when there's none.
 - The network never changes during a storm. Whatever keys are pressed, the report can't come and new pipes can't be laid until the storm has run to its last beat.
+- Once a storm's clock has started, you can only quit it from a pause, apart from by Ctrl-C.
 - Every pipe leads to the river, with no loops.
 - Whatever the notebook holds is true of the network. It starts each storm blank, and until the last beat it loses nothing, and gains only what can be heard at the cover where the worker is listening, or what runs into a cover that's rattling or burst within 12 tiles.
 - The screen shows no pipe that you haven't found. Two games are drawn just the same if they agree on what's above ground, the notebook, which covers rattle or burst, the totals on the panel, and the load and capacity of the pipe that you're listening to.

@@ -64,6 +64,11 @@ pub fn App.hurry(edit self) {
   for _ in 0..beats_per_hurry { @tick() }
 }
 
+// The briefing is also the help page, so it may have a storm waiting behind it.
+pub fn App.needs_pause_to_quit(self) -> Bool {
+  @phase == :working or (@phase == :briefing and @shift.beat > 0 and not @shift.is_over())
+}
+
 pub fn App.pause(edit self) { @phase = :paused }
 pub fn App.show_briefing(edit self) { @phase = :briefing }
 

@@ -33,10 +33,15 @@ pub fn show(edit app: App) {
     ui.quit never called
   }
 
+  // It's next to w and a, so the first press during a storm only pauses.
+  if is_typed('q') {
+    if app.needs_pause_to_quit() { app.pause() } else { ui.quit() }
+  }
+
   ui.with_size((columns, rows) => {
     if columns < screen_columns or rows < screen_rows {
       ui.text("The storm is waiting for a window of at least {screen_columns} by {screen_rows}.")
-      if is_typed('q') { ui.quit() }
+      if app.phase == :paused { ui.text("PAUSED   q quit") }
       return
     }
 
@@ -66,11 +71,6 @@ fn handle_events(edit app: App) {
 
   if is_typed('m') { app.shows_pipes = not app.shows_pipes }
   if is_typed('?') { app.show_briefing() }
-
-  // It's next to w and a, so the first press during a storm only pauses.
-  if is_typed('q') {
-    if app.phase == :working { app.pause() } else { ui.quit() }
-  }
 }
 
 fn handle_work(edit app: App) {

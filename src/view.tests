@@ -168,7 +168,16 @@ test "one q doesn't end a storm from the help page, or from a window that's too 
   player.wait(5)
   if each(true, false) { player.press("?") } else { player.session.resize((79, 24)) }
   player.press("q")
-  expect not player.session.has_quit() and player.app.phase == :paused
+  expect not player.session.has_quit() and player.screen().contains("PAUSED")
+  player.press("q")
+  expect player.session.has_quit()
+}
+
+test "one q is enough before a storm has begun, and after it has ended" {
+  var player = Player { app: App.new(1), session: ui.Session.new((80, 24)) }
+  if each(false, true) { player = player_after_storm(1) }
+  player.press(each("", "?"))
+  player.session.resize(each((80, 24), (79, 24)))
   player.press("q")
   expect player.session.has_quit()
 }
