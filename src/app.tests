@@ -15,6 +15,19 @@ test "the first step is taken at once, and a held key adds only one more" {
   expect app.shift.worker == start - 2
 }
 
+test "a worker who has listened with Space held down walks off at once" {
+  var app = App.new(1)
+  app.give(:walk(:left))
+  for _ in 0..12 {
+    for _ in 0..5 { app.give(:rake) }
+    app.tick()
+  }
+
+  expect app.shift.listening_at == 0
+  app.give(:walk(:right))
+  expect app.shift.worker == town.tile_at(10, 2)
+}
+
 test "quick taps are carried out in order" {
   var app = App.new(1)
   for order in [Order.walk(:right), :walk(:right), :pile, :rake] { app.give(order) }
