@@ -165,6 +165,14 @@ pub fn Shift.obey(edit self, order: Order) -> Outcome {
     @listening_at is none
   }
 
+  // An order that changes nothing takes no time, however often a held key repeats it.
+  claim if @worker == old @worker
+      and @leaves == old @leaves
+      and @barrow == old @barrow
+      and @listening_at == old @listening_at {
+    @is_ready()
+  }
+
   // Every doorstep takes a sandbag. Only an empty barrow can stand in the way.
   claim if order == :sandbag and town.doorsteps.has(old @worker) and old @barrow > 0 {
     result is :laid_sandbag | :lifted_sandbag
