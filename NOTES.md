@@ -21,7 +21,7 @@
 - Wading through water that's deep enough to get in at a door takes twice as long as walking.
 - A turn that misses a lane or a gate by one tile steps toward it.
 - Up to three orders wait while the worker is busy, and any more are dropped.
-- Listening goes on until the next order. A grate that's choked or dry can't be heard.
+- Listening goes on until the worker is told to do something else, and another Space takes no time. A grate that's choked or dry can't be heard.
 - A rattling or burst cover within 12 tiles gives away one thing that runs into it about once a second.
 - A sandbag can't go on a grate or a cover, and water that's deep enough runs over one.
 - A cellar holds 500 units, and never drains. The river wall keeps the streets from draining except by the pipes.

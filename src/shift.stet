@@ -70,7 +70,7 @@ pub type Shift {
   pub readonly sandbags: List<Tile> = [],     // where the others lie
   pub readonly notebook: Notebook = Notebook.new(),
   pub readonly latest_finding: Finding? = none,
-  pub readonly listening_at: CoverId? = none,  // which lasts until the next order
+  pub readonly listening_at: CoverId? = none,  // which lasts until any other order
   busy_until: Size = 0,
 
   // Only the wind draws on this, so the same leaves fall whatever the worker does.
@@ -177,6 +177,9 @@ pub fn Shift.obey(edit self, order: Order) -> Outcome {
   claim if order == :sandbag and town.doorsteps.has(old @worker) and old @barrow > 0 {
     result is :laid_sandbag | :lifted_sandbag
   }
+
+  // The worker needn't kneel again to go on listening.
+  if order == :listen and @listening_at is some(cover) { return :knelt(cover) }
 
   @listening_at = none
   outcome = match order {
