@@ -17,3 +17,26 @@ test "doing nothing comes out just the same as staying in bed" {
   report = Report.new(idle)
   expect report.damage == report.idle_damage and report.verdict() == :useless
 }
+
+test "the figures for nobody at work don't depend on the worker" {
+  var worked = Shift.new(1), idle = Shift.new(1)
+
+  // This sandbag is on a doorstep in Ridge Road's dip.
+  for order in [shift.Order.walk(:right), :walk(:right), :sandbag] {
+    _ = worked.obey(order)
+    while not worked.is_ready() { worked.advance() }
+  }
+
+  while not worked.is_over() { worked.advance() }
+  while not idle.is_over() { idle.advance() }
+  report = Report.new(worked)
+  expect report.idle_damage == idle.flood.cellars.sum() and report.idle_damage != report.damage
+  expect report.idle_dry_cellars == idle.flood.dry_cellars()
+  expect report.idle_dry_cellars != report.dry_cellars
+}
+
+test "a star is lost at the first drop, and at 10, 30, 65 and 100 percent of the idle storm's water" {
+  (damage, stars) = each((1, 4), (500, 3), (1500, 2), (3250, 1), (5000, 0))
+  expect verdict_for(damage, 5000).stars == stars
+  expect verdict_for(damage - 1, 5000).stars == stars + 1
+}
