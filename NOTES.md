@@ -20,9 +20,10 @@
 - The worker reaches grates, covers and sandbags from one step away, but not over a park's wall.
 - Wading through water that's deep enough to get in at a door takes twice as long as walking.
 - A turn that misses a lane or a gate by one tile steps toward it.
-- Up to three orders wait while the worker is busy, and any more are dropped.
+- Up to three orders wait while the worker is busy, and any more are dropped. So is a step that would wait right behind one in the same direction, since it can't be told from a held key.
 - Listening goes on until the worker is told to do something else, and another Space takes no time. A grate that's choked or dry can't be heard.
 - A rattling or burst cover within 12 tiles gives away one thing that runs into it about once a second.
+- `b` lifts a sandbag that's within reach rather than lay another, so two never lie side by side.
 - A sandbag can't go on a grate or a cover, and water that's deep enough runs over one.
 - A cellar holds 500 units, and never drains. The river wall keeps the streets from draining except by the pipes.
 - Water left in a park or on a street when the storm ends costs nothing.

@@ -23,7 +23,7 @@ It needs a UTF-8 terminal of at least 80 by 24, and looks best with 256 colors.
 - Use the opening drizzle to listen at covers. Later, a rattling cover gives clues to anyone nearby.
 - Grates in the dips have houses beside them, and need raking. On a slope, water runs past a choked grate.
 - A sandbag in a lane, just below a gate (`==`), turns the water into that park or parking lot. Choke its drain to hold the water, and open it a little between cloudbursts.
-- A sandbag on a doorstep shields that one cellar.
+- A sandbag on a doorstep shields that one cellar, until the water is deep enough to run over it. It also dams the street, which can flood someone else.
 
 ## What's proved
 - Every whole unit of rain that the weather has brought so far is on the streets, in the pipes, in a cellar or out to the river.

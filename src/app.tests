@@ -35,6 +35,27 @@ test "quick taps are carried out in order" {
   expect app.shift.worker == town.tile_at(12, 2) and app.last_outcome == :raked(1)
 }
 
+test "three orders wait while the worker is busy, and a fourth is dropped" {
+  var app = App.new(1)
+  for order in [Order.sandbag, :walk(:right), :walk(:left), :walk(:right), :walk(:left)] {
+    app.give(order)
+  }
+
+  for _ in 0..20 { app.tick() }
+  expect app.shift.worker == town.tile_at(11, 2)
+}
+
+test "b lifts a sandbag that's a step away, and lays another from two steps" {
+  var app = App.new(1)
+  (steps, laid) = each((1, 0), (2, 2))
+  for order in [Order.sandbag] + List.filled(steps, Order.walk(:right)) + [Order.sandbag] {
+    app.give(order)
+    for _ in 0..3 { app.tick() }
+  }
+
+  expect app.shift.sandbags.size == laid
+}
+
 test "the report comes on the storm's last beat, and not before" {
   var app = App.new(1)
   app.resume()
