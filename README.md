@@ -34,10 +34,11 @@ It needs a UTF-8 terminal of at least 80 by 24, and looks best with 256 colors.
 - Every pipe leads to the river, with no loops.
 - Whatever the notebook holds is true of the network. It starts each storm blank, and until the last beat it loses nothing, and gains only what can be heard at the cover where the worker is listening, or what runs into a cover that's rattling or burst within 12 tiles.
 - The screen shows no pipe that you haven't found. Two games are drawn just the same if they agree on what's above ground, the notebook, which covers rattle or burst, the totals on the panel, and the load and capacity of the pipe that you're listening to.
-- The sandbags on the barrow and on the ground always come to four, and every doorstep will take one.
+- The sandbags on the barrow and on the ground always come to four, and no doorstep refuses one.
+- An order that changes nothing takes no time.
 
 ## What's only tested
-- **The water:** how hard it rains, how it runs over the streets, how much a grate takes and when a cellar starts to fill. Also that pipes run downhill, and that each cover has its tile to itself.
+- **The water:** how hard it rains, how it runs over the streets, how much a grate takes, when a cover starts to rattle and when a cellar starts to fill. The proofs alone would allow water that never moves. It's also only tested that pipes run downhill, that each carries something, and that each cover has its tile to itself.
 - **The notebook:** how often a rattle gives a clue, that a running grate does get heard, and how distance is measured.
 - **The report:** the figures for the storm with nobody at work, and the verdicts below five stars.
 - **The screen and the keys:** what each key does, and that what's drawn is right. The proof about hidden pipes stops at the 80 by 24 picture, before it's put on the terminal.
