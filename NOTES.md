@@ -1,11 +1,11 @@
 # Notes
 
 ## Open questions
-- Should knowing the pipes pay? SPEC.md is built around finding them, but no script so far gains by it. In src/balance.tests, `trickle` never looks at a pipe, and lets a mean of 662 units into cellars over storms 0 to 999, against 676 for `peek_at_flows`. It gains little by also choking each grate whose true route has a rattling cover (654), and nothing by choking those with a narrow pipe below (670). One way to make it pay would be pipes that differ more.
+- Should knowing the pipes pay? SPEC.md is built around finding them, but no script so far gains by it. In src/balance.tests, `trickle` never looks at a pipe, and lets a mean of 662 units into cellars over storms 0 to 999, against 676 for `peek_at_flows`. It gains little by also choking each grate whose true route has a rattling cover (654), and nothing by choking those with a narrow pipe below (670).
 - SPEC.md lists four places for rain, and none is the ground. So parks soak up nothing, and water in a park or a parking lot counts as on the streets. Should grass take some?
 - SPEC.md doesn't say how a storm is won. Here it ends at a set time, and is judged by the water in cellars, against the same storm with nobody at work.
 - Should stored water have to be let down? SPEC.md stores it "until the pipes can take it", but here it's free to keep. `trickle` ends with about 30% of the rain still above ground. In 5 of storms 0 to 999 it's still getting into a cellar when the report comes, by 1,000 more units in storm 938. The alternative is to run on until the water has settled, or to score what's left.
-- Does rule 7 have to hold in every storm? It holds on average by a wide margin, but in storms 0 to 999, `store` does worse than raking everything in 5, and `trickle` in 1 (storm 223). Some script keeps every cellar dry in only about one storm in six. Should each storm have a perfect finish?
+- Does rule 7 have to hold in every storm? It holds on average by a wide margin, but in storms 0 to 999, `store` does worse than raking everything in 5, and `trickle` in 1 (storm 223). In about five storms of six, no script that was tried keeps every cellar dry. Should each storm have a perfect finish?
 
 ## Rules that must always hold
 1. **No rain goes missing, and none appears.** Every whole unit that has fallen is on the streets, in the pipes, in a cellar or out to the river.
