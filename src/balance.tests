@@ -1,6 +1,6 @@
 // Plays whole storms in several ways, to check that the game rewards the play that it's about. The
 // players give ordinary orders, and dawdle between jobs as a person would.
-import ./shift { Leaves, Order, Shift }
+import ./shift { Leaves, Order, Shift, stays_put }
 import ./town { Direction, GrateId, Tile }
 import ./weather
 
@@ -152,4 +152,8 @@ test "in each storm, storing beats raking every grate and staying in bed" {
 test "in some storms, every cellar can be kept dry" {
   expect damage(:trickle, 12) == 0
   expect damage(:peek_at_flows, 0) == 0
+}
+
+test "the report doesn't come while stored water is still running in at the doors" {
+  expect stays_put(play(:trickle, 938))
 }

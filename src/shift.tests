@@ -1,3 +1,5 @@
+import arrays
+
 const ridge_dip = 1
 
 fn shift_at(tile: Tile) -> Shift { Shift { ..Shift.new(1), worker: tile } }
@@ -5,6 +7,23 @@ fn shift_at(tile: Tile) -> Shift { Shift { ..Shift.new(1), worker: tile } }
 // The same moment of a storm, over other pipes.
 pub fn shift_over(shift: Shift, network: Network) -> Shift {
   Shift { ..shift, flood: flood.flood_over(shift.flood, network) }
+}
+
+// Whether 1,000 more beats of the water's rules would each leave all of it where it is.
+pub fn stays_put(shift: Shift) -> Bool {
+  var later = copy shift.flood
+  intakes = arrays.map(shift.leaves, leaves => intake(leaves))
+  for _ in 0..1000 {
+    later.advance(0, intakes, shift.sandbags)
+    if later.streets != shift.flood.streets
+        or later.pipes != shift.flood.pipes
+        or later.cellars != shift.flood.cellars
+        or later.river != shift.flood.river {
+      return false
+    }
+  }
+
+  true
 }
 
 // Gives an order, and waits until it's done.
