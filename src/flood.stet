@@ -87,6 +87,25 @@ pub fn Flood.advance(edit self, rain: Units, intakes: ByGrate, sandbags: [Tile])
   seep(edit @streets, edit @cellars)
 }
 
+// Every tile, pipe and cellar, and the river, has the same in both.
+pub spec fn is_same_water(one: Flood, other: Flood) -> Bool {
+  one.streets == other.streets
+    and one.pipes == other.pipes
+    and one.cellars == other.cellars
+    and one.river == other.river
+}
+
+// A beat with no rain would leave all the water where it is.
+pub spec fn Flood.is_at_rest(self, intakes: ByGrate, sandbags: [Tile]) -> Bool {
+  is_same_water(self, @after_dry_beat(intakes, sandbags))
+}
+
+fn Flood.after_dry_beat(self, intakes: ByGrate, sandbags: [Tile]) -> Flood {
+  var later = copy self
+  later.advance(0, intakes, sandbags)
+  later
+}
+
 // What a pipe is left to hold at the end of a beat that began with `held` in the pipes.
 spec fn load_on(network: Network, held: ByCover, swallowed: ByGrate, cover: CoverId) -> Int {
   fed = range_list(0, town.cover_count).map(pipe => held[pipe] + fed_to(network, swallowed, pipe))

@@ -21,6 +21,12 @@ table intake(leaves: Leaves) -> Size {
   3 => 0
 }
 
+fn intakes(leaves: [Leaves; town.grate_count]) -> flood.ByGrate {
+  var amounts: flood.ByGrate = [0; town.grate_count]
+  for grate, armfuls in leaves { amounts[grate] = intake(armfuls) }
+  amounts
+}
+
 // On average, an armful of leaves lands on one of the grates once in this many beats.
 const beats_per_gust = 20
 
@@ -83,6 +89,9 @@ pub type Shift {
   claim every method except [advance] { @beat == old @beat and @flood == old @flood }
   claim @beat <= weather.storm_beats
 
+  // A storm is never over while any water would still move.
+  claim if @is_over() { @flood.is_at_rest(intakes(@leaves), @sandbags) }
+
   // The rain that the flood accounts for is all that the weather has brought so far.
   claim @flood.fallen == weather.rain_before(@beat)
 
@@ -139,9 +148,7 @@ pub fn Shift.advance(edit self) {
     if @leaves[grate] < max_leaves { @leaves[grate] += 1 }
   }
 
-  var intakes: flood.ByGrate = [0; town.grate_count]
-  for grate, leaves in @leaves { intakes[grate] = intake(leaves) }
-  @flood.advance(weather.rainfall(@beat), intakes, @sandbags)
+  @flood.advance(weather.rainfall(@beat), intakes(@leaves), @sandbags)
   @beat += 1
 
   if @notebook.watch(@flood, @worker) is some(seen) { @latest_finding = seen }

@@ -1,5 +1,3 @@
-import arrays
-
 const ridge_dip = 1
 
 fn shift_at(tile: Tile) -> Shift { Shift { ..Shift.new(1), worker: tile } }
@@ -12,9 +10,8 @@ pub fn shift_over(shift: Shift, network: Network) -> Shift {
 // Whether 1,000 more beats of the water's rules would each leave all of it where it is.
 pub fn stays_put(shift: Shift) -> Bool {
   var later = copy shift.flood
-  intakes = arrays.map(shift.leaves, leaves => intake(leaves))
   for _ in 0..1000 {
-    later.advance(0, intakes, shift.sandbags)
+    later.advance(0, intakes(shift.leaves), shift.sandbags)
     if later.streets != shift.flood.streets
         or later.pipes != shift.flood.pipes
         or later.cellars != shift.flood.cellars
@@ -164,4 +161,25 @@ test "no tile is within reach of both a grate and a cover" {
     shift.worker = tile
     expect shift.grate_in_reach() is none or shift.cover_in_reach() is none
   }
+}
+
+// A grate is choked or cleared, or a sandbag laid or lifted, at any place and time in the shift.
+data Meddling { wait: u8, place: u8, order: Order }
+
+test "however a storm is played, it ends, and no more water would move" (
+  seed: Seed,
+  meddlings: List<Meddling>,
+) {
+  set_time_limit(120s)
+  var shift = Shift.new(seed)
+  for meddling in meddlings {
+    for _ in 0..Int(meddling.wait) { shift.advance() }
+    if not shift.is_ready() { break }
+    shift.listening_at = none
+    shift.worker = town.open_tiles[meddling.place % town.open_tiles.size]
+    _ = shift.finish(meddling.order)
+  }
+
+  while not shift.is_over() { shift.advance() }
+  expect stays_put(shift)
 }
