@@ -2,7 +2,6 @@
 import ./flood
 import ./report { Report }
 import ./shift { Order, Outcome, Seed, Shift }
-import ./weather
 
 // Enough for a few quick taps, and too few for the worker to run on after the player has stopped.
 const max_waiting = 3
@@ -19,13 +18,16 @@ pub type App {
   pub shows_pipes: Bool = false,
   waiting: List<Order> = [],
 }
-  // The phase `over` means that the storm has run to its last beat, and its report isn't stale.
+  // The phase `over` means that the water has stopped, and that the report isn't stale.
   claim if @phase is :over(report) {
-    @shift.beat == weather.storm_beats and report.damage == @shift.flood.cellars.sum()
+    @shift.is_over() and report.damage == @shift.flood.cellars.sum()
   }
 
   // The screen says how full a pipe is only while the worker is listening to it.
   claim if @last_outcome is :knelt(cover) { @shift.listening_at == cover }
+
+  // No order is left waiting after the sweep.
+  claim if @shift.is_swept() { @waiting.is_empty() }
 
   // Only starting a storm lays other pipes.
   claim every method except [start_storm] { is_same_storm(old @shift, @shift) }
@@ -45,6 +47,10 @@ pub fn App.new(seed: Seed) -> App {
 
 // A key that's held repeats faster than the worker walks, so a step isn't queued behind its twin.
 pub fn App.give(edit self, order: Order) {
+  // After the sweep, an order changes nothing at all.
+  claim if old @shift.is_swept() { identical(self, old self) }
+
+  if @shift.is_swept() { return }
   is_repeat = order is :walk(_) and @waiting.last() == order
   if not is_repeat and @waiting.size < max_waiting { @waiting.push(order) }
   @work()
@@ -52,10 +58,15 @@ pub fn App.give(edit self, order: Order) {
 
 pub fn App.tick(edit self) {
   // Nobody is left working in a storm that has ended.
-  claim if @shift.beat == weather.storm_beats { @phase is :over(_) }
+  claim if @shift.is_over() { @phase is :over(_) }
 
   if @phase is :over(_) { return }
   @shift.advance()
+  if @shift.is_swept() {
+    @waiting.clear()
+    @last_outcome = :walked
+  }
+
   @work()
   if @shift.is_over() { @finish() }
 }

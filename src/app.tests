@@ -57,12 +57,27 @@ test "b lifts a sandbag that's a step away, and lays another from two steps" {
 }
 
 test "the report comes on the storm's last beat, and not before" {
-  var app = App.new(1)
+  var app = App.new(43)
   app.resume()
-  for _ in 1..weather.storm_beats { app.tick() }
+  for _ in 1..shift.shift_beats + 1013 { app.tick() }
   app.pause()
   app.resume()
   expect app.phase == :working
   app.tick()
   expect app.phase is :over(_)
+}
+
+test "the sweep drops the orders that are waiting, and the worker takes no more" {
+  var app = App.new(1)
+  start = app.shift.worker
+  for _ in 1..shift.shift_beats { app.tick() }
+
+  // The step takes just the shift's last beat, so the next order would be due at the sweep.
+  for order in [Order.walk(:left), :walk(:right), :sandbag] { app.give(order) }
+  expect app.waiting.size == 2
+  app.tick()
+  app.give(:walk(:right))
+  expect app.waiting.is_empty()
+  for _ in 0..10 { app.tick() }
+  expect app.shift.worker == start - 1 and app.shift.barrow == 4
 }

@@ -87,6 +87,16 @@ pub fn Flood.advance(edit self, rain: Units, intakes: ByGrate, sandbags: [Tile])
   seep(edit @streets, edit @cellars)
 }
 
+// Lets a beat pass with no rain, and returns whether that left all the water as it found it.
+pub fn Flood.settle(edit self, intakes: ByGrate, sandbags: [Tile]) -> Bool {
+  claim result == is_same_water(old self, self)
+  claim if result { @is_at_rest(intakes, sandbags) }
+
+  found = (@streets, @pipes, @cellars, @river)
+  @advance(0, intakes, sandbags)
+  found == (@streets, @pipes, @cellars, @river)
+}
+
 // Every tile, pipe and cellar, and the river, has the same in both.
 pub spec fn is_same_water(one: Flood, other: Flood) -> Bool {
   one.streets == other.streets
@@ -98,6 +108,29 @@ pub spec fn is_same_water(one: Flood, other: Flood) -> Bool {
 // A beat with no rain would leave all the water where it is.
 pub spec fn Flood.is_at_rest(self, intakes: ByGrate, sandbags: [Tile]) -> Bool {
   is_same_water(self, @after_dry_beat(intakes, sandbags))
+}
+
+// Water that's at rest stays so, however long anyone waits. Nothing calls this, since it's only
+// here to be proved.
+pub fn stays_at_rest(
+  flood: Flood,
+  intakes: ByGrate,
+  sandbags: [Tile],
+  beats: Size,
+) -> ProofOnly<Bool> {
+  proved require flood.is_at_rest(intakes, sandbags)
+  claim result
+
+  var later = copy flood
+  for _ in 0..beats {
+    invariant is_same_water(flood, later)
+      and later.network == flood.network
+      and later.fallen == flood.fallen
+
+    later.advance(0, intakes, sandbags)
+  }
+
+  proof_only(is_same_water(flood, later))
 }
 
 fn Flood.after_dry_beat(self, intakes: ByGrate, sandbags: [Tile]) -> Flood {

@@ -3,7 +3,7 @@ import extra/tui { Frame }
 import ./flood { Signs, Strain, Units }
 import ./palette { ink }
 import ./scene
-import ./shift { Shift }
+import ./shift { Shift, shift_beats }
 import ./town { CoverId }
 import ./weather
 import ./words
@@ -12,7 +12,7 @@ pub const columns = 23
 
 pub fn draw(shift: Shift, signs: Signs) -> Frame {
   var frame = palette.blank_frame(columns, scene.rows)
-  time_left = words.clock(weather.storm_beats - shift.beat)
+  time_left = words.clock(if shift.is_swept() { 0 } else { shift_beats - shift.beat })
   put_pair(edit frame, 0, "Storm {shift.seed}", time_left, ink(palette.white, bold: true))
   draw_forecast(edit frame, 1, shift.beat)
   draw_account(edit frame, 3, shift, signs.in_pipes)
@@ -31,12 +31,12 @@ fn put_pair(edit frame: Frame, row: Int, name: Str, value: Str, style: tui.Style
   frame.put(columns - value.char_count(), row, value, style)
 }
 
-// The whole storm's rain, two rows tall, with the present picked out.
+// The whole shift's rain, dry spell and all, two rows tall, with the present picked out.
 fn draw_forecast(edit frame: Frame, row: Int, beat: Size) {
   half = weather.heaviest_rain.ceil_div(2)
-  now = beat * columns / weather.storm_beats
+  now = beat * columns / shift_beats
   for column in 0..columns {
-    rain = weather.rainfall((2 * column + 1) * weather.storm_beats / (2 * columns))
+    rain = weather.rainfall((2 * column + 1) * shift_beats / (2 * columns))
     style = if column == now {
       ink(palette.white, palette.asphalt)
     } else {

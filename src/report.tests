@@ -19,7 +19,7 @@ test "doing nothing comes out just the same as staying in bed" {
 }
 
 test "the figures for nobody at work don't depend on the worker" {
-  var worked = Shift.new(1), idle = Shift.new(1)
+  var worked = Shift.new(7), idle = Shift.new(7)
 
   // This sandbag is on a doorstep in Ridge Road's dip.
   for order in [shift.Order.walk(:right), :walk(:right), :sandbag] {

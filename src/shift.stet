@@ -1,4 +1,5 @@
-// One storm, from the first drop to the last, and what the street worker does in it.
+// One storm, from the first drop until the water has stopped, and what the street worker does in
+// it.
 import random { Rng }
 import ./flood { Flood }
 import ./network { Network }
@@ -8,6 +9,9 @@ import ./weather
 
 // A storm's number decides its pipes, and where its leaves fall.
 pub type Seed = u32
+
+// The worker goes on for a dry spell after the rain. The sweep comes straight after the last beat.
+pub const shift_beats = 1700
 
 // The armfuls of leaves on a grate.
 pub const max_leaves = 3
@@ -78,6 +82,7 @@ pub type Shift {
   pub readonly latest_finding: Finding? = none,
   pub readonly listening_at: CoverId? = none,  // which lasts until any other order
   busy_until: Size = 0,
+  has_settled: Bool = false,
 
   // Only the wind draws on this, so the same leaves fall whatever the worker does.
   wind: Rng,
@@ -85,12 +90,20 @@ pub type Shift {
   // The hidden network never changes during a storm.
   claim every method { @flood.network == old @flood.network }
 
-  // Only a beat moves the clock or the water, and the clock stops at the storm's end.
-  claim every method except [advance] { @beat == old @beat and @flood == old @flood }
-  claim @beat <= weather.storm_beats
+  // Only a beat moves the clock or the water, or ends the storm.
+  claim every method except [advance] {
+    @beat == old @beat and @flood == old @flood and @is_over() == (old self).is_over()
+  }
+
+  // From the sweep on, every grate is clear, no sandbag is out and nobody is listening.
+  claim if @beat >= 1700 {
+    (every armfuls in @leaves { armfuls == 0 }) and @sandbags.is_empty() and @listening_at is none
+  }
 
   // A storm is never over while any water would still move.
-  claim if @is_over() { @flood.is_at_rest(intakes(@leaves), @sandbags) }
+  claim if @is_over() {
+    @beat > 1700 and @flood.is_at_rest(intakes(@leaves), @sandbags)
+  }
 
   // The rain that the flood accounts for is all that the weather has brought so far.
   claim @flood.fallen == weather.rain_before(@beat)
@@ -124,31 +137,40 @@ pub fn Shift.new(seed: Seed) -> Shift {
   Shift { seed, flood: Flood.new(network), leaves, wind: rng }
 }
 
-pub fn Shift.is_over(self) -> Bool { @beat >= weather.storm_beats }
+pub fn Shift.is_swept(self) -> Bool { @beat >= shift_beats }
+pub fn Shift.is_over(self) -> Bool { @has_settled }
 
 // Lets one beat pass.
 pub fn Shift.advance(edit self) {
-  claim @beat == min(old @beat + 1, weather.storm_beats)
-  claim @worker == old @worker and @listening_at == old @listening_at
+  claim if (old self).is_over() { identical(self, old self) } else { @beat == old @beat + 1 }
+  claim @worker == old @worker and (@is_swept() or @listening_at == old @listening_at)
+
+  // The storm ends with the first beat after the sweep that leaves the water as it found it.
+  claim @is_over() == (old @beat >= 1700 and flood.is_same_water(old @flood, @flood))
 
   // Until the last beat, the notebook gains only what the worker can hear or see.
-  claim if @beat < weather.storm_beats {
+  claim if not @is_over() {
     @notebook.keeps(old @notebook)
-      and @notebook.is_earned_since(old @notebook, @flood, @listening_at, @worker)
+      and @notebook.is_earned_since(old @notebook, @flood, old @listening_at, @worker)
   }
 
   // One beat of listening always tells a pipe's bore and outlet.
-  claim if @beat < weather.storm_beats and @listening_at is some(cover) {
+  claim if old @listening_at is some(cover) {
     @notebook.bores[cover] is not none and @notebook.outlets[cover] is not none
   }
 
   if @is_over() { return }
-  if @wind.below(beats_per_gust) == 0 {
-    grate = @wind.below(town.grate_count)
-    if @leaves[grate] < max_leaves { @leaves[grate] += 1 }
+  if @is_swept() {
+    @has_settled = @flood.settle(intakes(@leaves), @sandbags)
+  } else {
+    if @wind.below(beats_per_gust) == 0 {
+      grate = @wind.below(town.grate_count)
+      if @leaves[grate] < max_leaves { @leaves[grate] += 1 }
+    }
+
+    @flood.advance(weather.rainfall(@beat), intakes(@leaves), @sandbags)
   }
 
-  @flood.advance(weather.rainfall(@beat), intakes(@leaves), @sandbags)
   @beat += 1
 
   if @notebook.watch(@flood, @worker) is some(seen) { @latest_finding = seen }
@@ -156,10 +178,18 @@ pub fn Shift.advance(edit self) {
     @latest_finding = heard
   }
 
-  if @is_over() { @notebook = Notebook.complete(@flood.network) }
+  // The sweep.
+  if @beat == shift_beats {
+    @leaves = [0; town.grate_count]
+    @barrow += @sandbags.size
+    @sandbags.clear()
+    @listening_at = none
+  }
+
+  if @has_settled { @notebook = Notebook.complete(@flood.network) }
 }
 
-pub fn Shift.is_ready(self) -> Bool { @beat >= @busy_until and not @is_over() }
+pub fn Shift.is_ready(self) -> Bool { @beat >= @busy_until and not @is_swept() }
 
 // An order takes effect at once, and the worker is then busy for as long as it takes.
 pub fn Shift.obey(edit self, order: Order) -> Outcome {
@@ -237,6 +267,8 @@ fn sidestep(tile: Tile, wanted: Direction) -> Tile? {
 }
 
 fn Shift.rake(edit self) -> Outcome {
+  proved require not @is_swept()
+
   grate = @grate_in_reach() else return :no_grate
   if @leaves[grate] == 0 { return :already_clear(grate) }
   @leaves[grate] -= 1
@@ -244,6 +276,8 @@ fn Shift.rake(edit self) -> Outcome {
 }
 
 fn Shift.pile(edit self) -> Outcome {
+  proved require not @is_swept()
+
   grate = @grate_in_reach() else return :no_grate
   if @leaves[grate] == max_leaves { return :already_choked(grate) }
   @leaves[grate] += 1
@@ -252,6 +286,8 @@ fn Shift.pile(edit self) -> Outcome {
 
 // Lifts the nearest sandbag that's within reach, or else lays one underfoot.
 fn Shift.move_sandbag(edit self) -> Outcome {
+  proved require not @is_swept()
+
   nearest = @sandbags.find(@worker) else @sandbags.find_where(tile => @can_reach(tile))
   if nearest is some(index) {
     _ = @sandbags.remove(index)
@@ -270,6 +306,8 @@ fn Shift.move_sandbag(edit self) -> Outcome {
 }
 
 fn Shift.listen(edit self) -> Outcome {
+  proved require not @is_swept()
+
   cover = @cover_in_reach() else return :no_cover
   @listening_at = cover
   :knelt(cover)

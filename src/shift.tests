@@ -26,7 +26,7 @@ pub fn stays_put(shift: Shift) -> Bool {
 // Gives an order, and waits until it's done.
 fn Shift.finish(edit self, order: Order) -> Outcome {
   outcome = @obey(order)
-  while not @is_ready() and not @is_over() { @advance() }
+  while not @is_ready() and not @is_swept() { @advance() }
   outcome
 }
 
@@ -75,13 +75,41 @@ test "raking a choked grate empties its street" {
   expect shift.flood.streets[shift.worker] < 10
 }
 
-test "left alone, the grates choke, and nothing moves after the storm's end" {
+test "left alone, the grates choke until the sweep, and nothing moves after the storm's end" {
   var shift = Shift.new(1)
-  while not shift.is_over() { shift.advance() }
+  for _ in 1..shift_beats { shift.advance() }
   expect shift.leaves.count(leaves => leaves == max_leaves) > town.grate_count / 2
+  expect shift.is_ready()
+  while not shift.is_over() {
+    shift.advance()
+    expect shift.leaves.all(leaves => leaves == 0) and not shift.is_ready()
+  }
+
   ended = copy shift
   shift.advance()
   expect shift.flood == ended.flood and shift.beat == ended.beat and not shift.is_ready()
+}
+
+test "leaves go on falling through the dry spell" {
+  var shift = Shift.new(1)
+  for _ in 0..1600 { shift.advance() }
+  shift.leaves = [0; town.grate_count]
+  for _ in 1601..shift_beats { shift.advance() }
+  expect shift.leaves.any(leaves => leaves > 0)
+}
+
+fn Shift.account(self) -> [Int; 4] {
+  [@flood.streets.sum(), @flood.pipes.sum(), @flood.cellars.sum(), @flood.river]
+}
+
+test "left alone, storm 43 is over 1,013 beats after the sweep" {
+  var shift = Shift.new(43)
+  for _ in 0..1700 { shift.advance() }
+  expect shift.account() == [83_101, 0, 6_775, 32_389] and shift.flood.dry_cellars() == 3
+  expect shift.is_swept() and not shift.is_over()
+  while not shift.is_over() { shift.advance() }
+  expect shift.beat == 1700 + 1013
+  expect shift.account() == [732, 0, 6_957, 114_576] and shift.flood.dry_cellars() == 2
 }
 
 test "the worker changes neither the pipes nor the weather" (seed: Seed, orders: List<Order>) {
@@ -135,8 +163,16 @@ test "the worker listens until the next order" {
 test "all storm long, a worker who only watches gets at most a clue for six beats of rattling" {
   var shift = Shift { ..Shift.new(u32(each(0..3))), worker: each(town.covers[0], town.covers[8]) }
   var beats_rattled = [0; town.cover_count]
-  for _ in 1..weather.storm_beats {
+  loop {
+    earlier = copy shift
     shift.advance()
+    if shift.is_over() {
+      expect (earlier.latest_finding is not none) == beats_rattled.any(beats => beats >= 6)
+      expect earlier.notebook.bores.all(bore => bore is none)
+      expect shift.notebook.bores.all(bore => bore is not none)
+      return
+    }
+
     for cover, tile in town.covers {
       if shift.flood.strain(cover) != :quiet and town.distance(shift.worker, tile) <= 12 {
         beats_rattled[cover] += 1
@@ -147,11 +183,6 @@ test "all storm long, a worker who only watches gets at most a clue for six beat
       expect grates + pipes <= beats_rattled[cover] / 6
     }
   }
-
-  expect (shift.latest_finding is not none) == beats_rattled.any(beats => beats >= 6)
-  expect shift.notebook.bores.all(bore => bore is none)
-  shift.advance()
-  expect shift.notebook.bores.all(bore => bore is not none)
 }
 
 // One key rakes and listens, so it must never be able to mean both.
@@ -180,6 +211,7 @@ test "however a storm is played, it ends, and no more water would move" (
     _ = shift.finish(meddling.order)
   }
 
-  while not shift.is_over() { shift.advance() }
-  expect stays_put(shift)
+  for _ in 0..10_000 { shift.advance() }
+  expect shift.is_over()
+  expect stays_put(shift) and shift.flood.pipes.sum() == 0
 }

@@ -26,10 +26,10 @@ const walking_keys: [(Key, Char, Direction); 4] = [
 // This runs again after every key or timer, so it changes the state only inside a handler.
 pub fn show(edit app: App) {
   // No key or timer swaps a storm for another before its last beat.
-  claim if old app.shift.beat < weather.storm_beats { is_same_storm(old app.shift, app.shift) }
+  claim if not (old app.shift).is_over() { is_same_storm(old app.shift, app.shift) }
 
   // A storm that's under way can only be left from a pause, whatever is on the screen.
-  claim if 0 < old app.shift.beat < weather.storm_beats and old app.phase != :paused {
+  claim if old app.shift.beat > 0 and not (old app.shift).is_over() and old app.phase != :paused {
     ui.quit never called
   }
 

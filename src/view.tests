@@ -132,17 +132,19 @@ test "all through a storm, the screen is the same whatever hasn't been found" {
 
   // The worker listens at cover 1, rakes grate b, and turns the map on or off, over and over.
   keys = " ddd aaam"
-  for turn in 0..(weather.storm_beats - 1) / 12 {
+  var notebook = player.app.shift.notebook
+  for turn in 0..1000 {
     for _ in 0..2 { player.app.hurry() }
     player.press("{Char(keys[turn % keys.size])}")
+    if player.app.shift.is_over() { break }
     other = rewired(player.app.shift, u32(100 + turn))
     expect other != player.app.shift.flood.network
     var twin = Player { app: app_over(player.app, other), session: ui.Session.new((80, 24)) }
     expect twin.screen() == player.screen()
+    notebook = player.app.shift.notebook
   }
 
-  expect player.app.shift.beat > weather.storm_beats - 12 and player.app.phase == :working
-  notebook = player.app.shift.notebook
+  expect player.app.phase is :over(_)
   expect notebook.outlets[0] is not none and notebook.feeds.any(feed => feed is not none)
 }
 
@@ -232,11 +234,15 @@ test "r and n do nothing during a storm, even in a pause or on the help page" {
   expect player.app.shift.seed == 1 and player.app.shift.sandbags.size == 1
 }
 
-test "any keys can be pressed at any point in a storm" (seed: u32, hurries: u8, choices: List<u8>) {
+test "any keys can be pressed at any point in a storm" (
+  seed: u32,
+  hurries: u16,
+  choices: List<u8>,
+) {
   set_time_limit(120s)
   var player = Player.new(seed)
   player.wait(0)
-  for _ in 0..Int(hurries) + 14 { player.app.hurry() }
+  for _ in 0..hurries % 720 { player.app.hurry() }
   keys = "wasdwasd  lbmfp?\rrn"
   for choice in choices.first_items(40) { player.press("{Char(keys[choice % keys.size])}") }
   expect not player.session.has_quit()

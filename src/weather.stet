@@ -23,10 +23,11 @@ const rain_points = [
 
 pub const heaviest_rain: Size = rain_points.map(point => point.1).max() else 0
 
-// The storm ends a little after the rain, once the streets have had time to run off.
-pub const storm_beats = 1350
+pub const rain_beats: Size = rain_points[rain_points.size - 1].0
 
 pub fn rainfall(beat: Size) -> Size {
+  claim if beat >= 1300 { result == 0 }
+
   next = rain_points.find_where(point => point.0 > beat) else return 0
   (start, from) = rain_points[next - 1]
   (end, to) = rain_points[next]
@@ -36,13 +37,14 @@ pub fn rainfall(beat: Size) -> Size {
 // All the rain of a storm's first beats.
 pub spec fn rain_before(beat: Int) -> Int { range_list(0, beat).sum(earlier => rainfall(earlier)) }
 
-test "the rain follows its points, and has stopped before the storm ends" {
+test "the rain follows its points, and stops for good at beat 1,300" {
   for (beat, units) in rain_points { expect rainfall(beat) == units }
   expect rainfall(110) == 30
-  expect rainfall(storm_beats - 1) == 0
+  expect rain_beats == 1300 and rainfall(rain_beats - 1) > 0
+  for beat in rain_beats..10_000 { expect rainfall(beat) == 0 }
 }
 
 test "a whole storm brings 122,265 units, and never more in a beat than the forecast can show" {
-  rain = List.filled_by(storm_beats, beat => rainfall(beat))
+  rain = List.filled_by(rain_beats, beat => rainfall(beat))
   expect rain.sum() == 122_265 and rain.max() == heaviest_rain
 }

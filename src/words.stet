@@ -81,7 +81,7 @@ fn describe_finding(finding: Finding) -> Text {
   }
 }
 
-// A number of beats as minutes and seconds, rounded up so that 0:00 is the end.
+// A number of beats as minutes and seconds, rounded up so that 0:00 is the sweep.
 pub fn clock(beats: Size) -> Text {
   seconds = (weather.beat_time * beats).ms().ceil_div(1000)
   "{seconds / 60}:{(seconds % 60).zero_pad(2)}"

@@ -31,7 +31,7 @@ fn main() {
   wait_for(terminal, edit screen, "Ridge Road")
   terminal.add("a ".bytes)
   wait_for(terminal, edit screen, "You listen")
-  terminal.add("f".repeat(300).bytes)
+  terminal.add("f".repeat(1000).bytes)
   wait_for(terminal, edit screen, "The storm has passed")
   wait_for(terminal, edit screen, "122,265")
   terminal.add("n".bytes)
