@@ -22,7 +22,7 @@ Rules 1 to 6 hold through the dry spell and the sweep as well.
 - The storm is over after the first beat, following the sweep, that leaves every tile, pipe and cellar, and the river, as it found them. Until then it's under way, and the notebook doesn't fill in.
 - A storm is judged by its cellars, against the same storm with nobody at work, which has the same ending.
 - Grass soaks up nothing. Parks and parking lots count as streets.
-- The storm runs in real time, and neither speed nor pausing changes its result. It waits during a pause, on the help page, and while the window is too small.
+- The storm runs in real time, at ten times the usual speed after the sweep, and neither speed nor pausing changes its result. It waits during a pause, on the help page, and while the window is too small.
 - The worker reaches grates, covers and sandbags from one step away, but not over a park's wall.
 - Wading through water that's deep enough to get in at a door takes twice as long as walking.
 - A turn that misses a lane or a gate by one tile steps toward it.

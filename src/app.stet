@@ -6,7 +6,8 @@ import ./shift { Order, Outcome, Seed, Shift }
 // Enough for a few quick taps, and too few for the worker to run on after the player has stopped.
 const max_waiting = 3
 
-const beats_per_hurry = 5
+// It's odd, so that what's drawn by turns on odd and even beats still moves.
+pub const beats_per_hurry = 5
 
 // The storm moves on only while the player is working.
 pub type Phase = briefing | working | paused | over(Report)

@@ -1,7 +1,7 @@
 // What the screen shows, and what each key does.
 import extra/term_ui as ui
 import extra/tui { Frame, Key }
-import ./app { App, Phase, is_same_storm }
+import ./app { App, Phase, beats_per_hurry, is_same_storm }
 import ./cards
 import ./flood { Signs }
 import ./network { Network }
@@ -15,6 +15,10 @@ import ./words
 
 const screen_columns = 80
 const screen_rows = 24
+
+// After the sweep the water runs at ten times the usual speed. Each frame is a hurry of several
+// beats, because a timer skips the periods that a slow terminal misses.
+const runoff_frame_time = weather.beat_time * beats_per_hurry / 10
 
 const walking_keys: [(Key, Char, Direction); 4] = [
   (:up, 'w', :up),
@@ -74,7 +78,12 @@ fn handle_events(edit app: App) {
 }
 
 fn handle_work(edit app: App) {
-  if ui.every("beat", weather.beat_time) { app.tick() }
+  if app.shift.is_swept() {
+    if ui.every("runoff", runoff_frame_time) { app.hurry() }
+  } else if ui.every("beat", weather.beat_time) {
+    app.tick()
+  }
+
   for (arrow, letter, direction) in walking_keys {
     if ui.is_pressed(arrow) or is_typed(letter) { app.give(:walk(direction)) }
   }

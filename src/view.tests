@@ -15,10 +15,11 @@ fn Player.screen(edit self) -> Text {
   @session.render((edit provider) => with ui.View = edit provider { show(edit app) }).text()
 }
 
+// Waits as long as this many beats take at the usual speed. No timer is shorter than half of one.
 fn Player.wait(edit self, beats: Size) {
-  for _ in 0..beats {
+  for _ in 0..2 * beats {
     _ = @screen()
-    @session.advance(weather.beat_time)
+    @session.advance(weather.beat_time / 2)
   }
 
   _ = @screen()
@@ -200,6 +201,88 @@ test "the storm waits while the window is too small, and is centered in a large 
   player.session.resize((100, 30))
   player.wait(1)
   expect player.screen().lines()[3].starts_with("          ♣") and player.app.shift.beat == 2
+}
+
+fn Player.skip_to(edit self, beat: Size) {
+  _ = @screen()
+  while @app.shift.beat < beat { @app.tick() }
+}
+
+test "after the sweep the water runs ten times as fast, and f hurries it further" {
+  var player = Player.new()
+  player.skip_to(1697)
+  player.wait(3)
+  expect player.app.shift.beat == 1700
+  player.wait(3)
+  expect player.app.shift.beat == 1730
+  player.session.send_keys("ff")
+  player.wait(0)
+  expect player.app.shift.beat == 1740
+}
+
+test "storm 5 ends the same, whether it's watched, hurried or paused" {
+  set_time_limit(120s)
+  var player = Player.new(5)
+  keys = each("", "fffffff", "pfpf")
+  while not player.app.shift.is_over() {
+    player.session.send_keys(keys)
+    player.wait(1)
+  }
+
+  expect player.app.shift.beat == 1700 + 1572
+  expect player.app.phase is :over(report) and report.damage == 6_669
+  expect player.app.shift.flood == player_after_storm(5).app.shift.flood
+}
+
+test "while the water runs after the sweep, the storm is still under way" {
+  var player = Player.new()
+  player.skip_to(1720)
+  running = copy player.app.shift.flood
+  match each("q", "p", "?", "small") {
+    "small" => player.session.resize((79, 24))
+    key => player.session.send_keys(key)
+  }
+
+  player.press("rn")
+  expect player.app.shift.flood == running and player.app.shift.beat == 1720
+  expect not player.session.has_quit()
+  if player.app.phase != :paused { player.press("q") }
+  expect player.screen().contains("PAUSED") and not player.session.has_quit()
+  player.press("q")
+  expect player.session.has_quit()
+}
+
+test "while the water runs after the sweep, m shows only the pipes that have been found" {
+  var player = Player.new()
+  player.skip_to(1720)
+  player.press("qm")
+  notebook = player.app.shift.notebook
+  expect notebook.outlets.has(none) and notebook.bores.all(bore => bore is none)
+  expect player.sees_pipes() == (player.app.shift.latest_finding is not none)
+  other = app_over(player.app, rewired(player.app.shift, 2))
+  var twin = Player { app: other, session: ui.Session.new((80, 24)) }
+  expect twin.screen() == player.screen()
+}
+
+test "the sweep takes up the sandbags and ends the listening, and the worker's keys then do nothing" {
+  var player = Player.new()
+  player.press("ddbaabaaabaab")
+  expect player.app.shift.barrow == 0 and player.app.shift.sandbags.has(town.doorsteps[1])
+  player.press("ddd ")
+  player.skip_to(1699)
+  expect player.screen().contains("You listen") and player.screen().count("()") == 4
+  player.wait(1)
+  text = player.screen()
+  expect text.contains("Sandbags       ()()()()") and text.count("()") == 4
+  expect player.app.shift.listening_at is none and not text.contains("You listen")
+
+  for key in [" ", "l", "b", "w", "a", "s", "d", "\x1b[A", "\x1b[B", "\x1b[C", "\x1b[D"] {
+    player.session.send_keys(key)
+    expect player.screen() == text
+  }
+
+  player.wait(2)
+  expect player.app.shift.worker == town.covers[0] and player.app.shift.barrow == 4
 }
 
 fn player_after_storm(seed: u32) -> Player {
