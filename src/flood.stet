@@ -178,6 +178,11 @@ spec fn at_door(amounts: ByHouse, tile: Int) -> Int {
     .sum(house => if town.doorsteps[house] == tile { amounts[house] } else { 0 })
 }
 
+// The part of the water on the streets that's in the parks and the parking lots, gates included.
+pub fn Flood.stored(self) -> Units {
+  town.open_tiles.sum(tile => if town.terrain[tile].is_basin() { @streets[tile] } else { 0 })
+}
+
 pub fn Flood.dry_cellars(self) -> Size { @cellars.count(units => units == 0) }
 
 // How hard a pipe is working, as its cover shows.

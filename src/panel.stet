@@ -53,6 +53,7 @@ fn draw_account(edit frame: Frame, first_row: Int, shift: Shift, in_pipes: Units
   lines = [
     ("Rain so far", flood.fallen, palette.chalk),
     ("  on streets", flood.streets.sum(), palette.stream),
+    ("    of it stored", flood.stored(), palette.faint),
     ("  in pipes", in_pipes, palette.stream),
     ("  in cellars", flood.cellars.sum(), palette.alarm),
     ("  to the river", flood.river, palette.stream),

@@ -14,7 +14,39 @@ test "the four places on the panel add up to the rain" {
     places = ["on streets", "in pipes", "in cellars", "to the river"]
     expect places.sum(place => number_on(text, place)) == number_on(text, "Rain so far")
     expect number_on(text, "in cellars") == shift.flood.cellars.sum()
+    expect number_on(text, "stored") <= number_on(text, "on streets")
   }
+}
+
+fn panel_after(beats: Size) -> Text {
+  var shift = Shift.new(43)
+  for _ in 0..beats { shift.advance() }
+  panel_text(shift)
+}
+
+test "at the sweep of storm 43, the panel says how much of the streets' water is stored" {
+  expect panel_after(1700).lines()[3..10].join("\n") == """
+    Rain so far     122,265
+      on streets     83,101
+        of it stored 19,440
+      in pipes            0
+      in cellars      6,775
+      to the river   32,389
+    Dry cellars     3 of 17
+    """
+}
+
+test "the clock counts down to the sweep, and stays there" {
+  (beats, time) = each((0, "4:32"), (1300, "1:04"), (1699, "0:01"), (1700, "0:00"), (2500, "0:00"))
+  expect panel_after(beats).lines()[0] == "Storm 43           {time}"
+}
+
+test "the forecast shows three cloudbursts, and then the dry spell" {
+  rows = panel_after(each(0, 2500)).lines()[1..3].map(row => Text(row.trim_end()))
+  expect rows[0].words().count() == 3
+
+  // The rain takes 1,300 of the 1,700 beats.
+  expect rows[1].char_count() == 18 and not rows[1].contains(" ")
 }
 
 test "the notebook starts blank, and fills in as the worker listens" {
