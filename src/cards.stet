@@ -69,7 +69,7 @@ pub fn draw_briefing(edit frame: Frame) {
 }
 
 pub fn draw_report(report: Report) -> Frame {
-  var frame = palette.blank_frame(50, 10)
+  var frame = palette.blank_frame(50, 11)
   rule = "─".repeat(frame.columns - 2)
   frame.put(0, 0, "╭{rule}╮", ink(palette.faint))
   frame.put(0, frame.rows - 1, "╰{rule}╯", ink(palette.faint))
@@ -85,9 +85,14 @@ pub fn draw_report(report: Report) -> Frame {
   frame.put(3, 5, table_row("", "with you", "without"), ink(palette.faint))
   dry = table_row("Dry cellars", of_houses(report.dry_cellars), of_houses(report.idle_dry_cellars))
   frame.put(3, 6, dry, ink(palette.plaster))
-  damage =
-    table_row("Water in cellars", report.damage.with_commas(), report.idle_damage.with_commas())
-  frame.put(3, 7, damage, ink(palette.stream))
+  for row, (name, worked, idle) in [
+    ("Water in cellars", report.damage, report.idle_damage),
+    ("  after the sweep", report.late_damage, report.idle_late_damage),
+  ] {
+    line = table_row(name, worked.with_commas(), idle.with_commas())
+    frame.put(3, 7 + row, line, ink(palette.stream))
+  }
+
   frame
 }
 

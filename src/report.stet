@@ -2,20 +2,33 @@
 import ./flood { Units }
 import ./shift { Shift }
 
-pub data Report { dry_cellars: Size, damage: Units, idle_dry_cellars: Size, idle_damage: Units }
+// The late damage is the part that got in after the sweep.
+pub data Report {
+  dry_cellars: Size,
+  damage: Units,
+  late_damage: Units,
+  idle_dry_cellars: Size,
+  idle_damage: Units,
+  idle_late_damage: Units,
+}
 
 pub fn Report.new(worked: Shift) -> Report {
+  proved require worked.is_over()
+
   // The score is the water in the worker's own cellars.
   claim result.damage == worked.flood.cellars.sum()
   claim result.dry_cellars == worked.flood.cellars.count(units => units == 0)
+  claim result.late_damage == result.damage - worked.damage_at_sweep
 
   var idle = Shift.new(worked.seed)
   while not idle.is_over() { idle.advance() }
   Report {
     dry_cellars: worked.flood.dry_cellars(),
     damage: worked.flood.cellars.sum(),
+    late_damage: worked.flood.cellars.sum() - worked.damage_at_sweep,
     idle_dry_cellars: idle.flood.dry_cellars(),
     idle_damage: idle.flood.cellars.sum(),
+    idle_late_damage: idle.flood.cellars.sum() - idle.damage_at_sweep,
   }
 }
 

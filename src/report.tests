@@ -1,5 +1,12 @@
 fn verdict_for(damage: Units, idle_damage: Units) -> Verdict {
-  Report { dry_cellars: 0, damage, idle_dry_cellars: 0, idle_damage }.verdict()
+  Report {
+    dry_cellars: 0,
+    damage,
+    late_damage: 0,
+    idle_dry_cellars: 0,
+    idle_damage,
+    idle_late_damage: 0,
+  }.verdict()
 }
 
 test "more water in the cellars never earns more stars" (one: u16, other: u16, idle: u16) {
@@ -27,12 +34,18 @@ test "the figures for nobody at work don't depend on the worker" {
     while not worked.is_ready() { worked.advance() }
   }
 
+  while worked.beat < 1700 { worked.advance() }
+  while idle.beat < 1700 { idle.advance() }
+  (at_sweep, idle_at_sweep) = (worked.flood.cellars.sum(), idle.flood.cellars.sum())
   while not worked.is_over() { worked.advance() }
   while not idle.is_over() { idle.advance() }
   report = Report.new(worked)
   expect report.idle_damage == idle.flood.cellars.sum() and report.idle_damage != report.damage
   expect report.idle_dry_cellars == idle.flood.dry_cellars()
   expect report.idle_dry_cellars != report.dry_cellars
+  expect report.late_damage == report.damage - at_sweep
+  expect report.idle_late_damage == report.idle_damage - idle_at_sweep
+  expect report.idle_late_damage != report.late_damage
 }
 
 test "a star is lost at the first drop, and at 10, 30, 65 and 100 percent of the idle storm's water" {

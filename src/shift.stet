@@ -80,7 +80,8 @@ pub type Shift {
   pub readonly sandbags: List<Tile> = [],     // where the others lie
   pub readonly notebook: Notebook = Notebook.new(),
   pub readonly latest_finding: Finding? = none,
-  pub readonly listening_at: CoverId? = none,  // which lasts until any other order
+  pub readonly listening_at: CoverId? = none,     // which lasts until any other order
+  pub readonly damage_at_sweep: flood.Units = 0,  // the water in the cellars then
   busy_until: Size = 0,
   has_settled: Bool = false,
 
@@ -99,6 +100,10 @@ pub type Shift {
   claim if @beat >= 1700 {
     (every armfuls in @leaves { armfuls == 0 }) and @sandbags.is_empty() and @listening_at is none
   }
+
+  // The cellars are measured at the sweep, and at no other time.
+  claim if @beat == 1700 { @damage_at_sweep == @flood.cellars.sum() }
+  claim every method { @beat == 1700 or @damage_at_sweep == old @damage_at_sweep }
 
   // A storm is never over while any water would still move.
   claim if @is_over() {
@@ -184,6 +189,7 @@ pub fn Shift.advance(edit self) {
     @barrow += @sandbags.size
     @sandbags.clear()
     @listening_at = none
+    @damage_at_sweep = @flood.cellars.sum()
   }
 
   if @has_settled { @notebook = Notebook.complete(@flood.network) }
