@@ -21,6 +21,7 @@ Rules 1 to 6 hold through the dry spell and the sweep as well.
 - The sweep comes straight after the 1,700th beat. It also ends any listening and drops the orders that are waiting.
 - The storm is over after the first beat, following the sweep, that leaves every tile, pipe and cellar, and the river, as it found them. Until then it's under way, and the notebook doesn't fill in.
 - A storm is judged by its cellars, against the same storm with nobody at work, which has the same ending.
+- From the end of the rain, the last finding shares its line under the town with advice on what to do. After the sweep, the key help leaves out the worker's keys.
 - Grass soaks up nothing. Parks and parking lots count as streets.
 - The storm runs in real time, at ten times the usual speed after the sweep, and neither speed nor pausing changes its result. It waits during a pause, on the help page, and while the window is too small.
 - The worker reaches grates, covers and sandbags from one step away, but not over a park's wall.

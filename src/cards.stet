@@ -14,7 +14,9 @@ const story = [
   "Every grate you clear sends its street into pipes that you can't see, and",
   "an overloaded pipe lifts somebody else's manhole. The pipes can't take it",
   "all at once, so store the storm: lay a sandbag in a lane just below a gate,",
-  "pile leaves on the drain inside, and let it down again in the lulls.",
+  "pile leaves on the drain inside, and let it down again in the lulls and in",
+  "the dry spell. At 0:00 comes the sweep: the day crew clears every grate and",
+  "lifts every sandbag. The cellars are judged once all the water has stopped.",
 ]
 
 const keys = [
@@ -56,16 +58,16 @@ pub fn draw_briefing(edit frame: Frame) {
   frame.put(3, 1, "EVERY GRATE YOU CLEAR", ink(palette.leaf, bold: true))
   for row, line in story { frame.put(3, 3 + row, line, ink(palette.chalk)) }
   for row, (mark, style, meaning) in legend() {
-    frame.put(3, 11 + row, mark, style)
-    frame.put(6, 11 + row, meaning, ink(palette.faint))
+    frame.put(3, 13 + row, mark, style)
+    frame.put(6, 13 + row, meaning, ink(palette.faint))
   }
 
   for row, (key, action) in keys {
-    frame.put(43, 11 + row, key.pad_start(12), ink(palette.white, bold: true))
-    frame.put(57, 11 + row, action, ink(palette.faint))
+    frame.put(43, 13 + row, key.pad_start(12), ink(palette.white, bold: true))
+    frame.put(57, 13 + row, action, ink(palette.faint))
   }
 
-  frame.put(3, 21, "Press Enter to go out.", ink(palette.vest, bold: true))
+  frame.put(3, 23, "Press Enter to go out.", ink(palette.vest, bold: true))
 }
 
 pub fn draw_report(report: Report) -> Frame {

@@ -7,6 +7,11 @@ pub fn shift_over(shift: Shift, network: Network) -> Shift {
   Shift { ..shift, flood: flood.flood_over(shift.flood, network) }
 }
 
+// The same moment of a storm, with other news.
+pub fn shift_noting(shift: Shift, latest_finding: Finding?) -> Shift {
+  Shift { ..shift, latest_finding }
+}
+
 // Whether 1,000 more beats of the water's rules would each leave all of it where it is.
 pub fn stays_put(shift: Shift) -> Bool {
   var later = copy shift.flood

@@ -120,14 +120,15 @@ fn lay_out(app: App, signs: Signs, status: Str) -> Frame {
   }
 
   color = if app.phase == :working { palette.faint } else { palette.warning }
-  frame.put(1, scene.rows + 2, key_help(app.phase), ink(color))
+  frame.put(1, scene.rows + 2, key_help(app.phase, app.shift.is_swept()), ink(color))
   frame
 }
 
-table key_help(phase: Phase) -> Str {
-  :briefing or :working => "arrows walk  Space rake/listen  l leaves  b sandbag  m map  p pause  ? help"
-  :paused               => "PAUSED   p carry on   m map   ? help   q quit"
-  :over(_)              => "m see where the pipes ran   r this storm again   n the next storm   q quit"
+table key_help(phase: Phase, is_swept: Bool) -> Str {
+  :briefing or :working | true  => "f let time fly  m map  p pause  ? help"
+  :briefing or :working | false => "arrows walk  Space rake/listen  l leaves  b sandbag  m map  p pause  ? help"
+  :paused               | _     => "PAUSED   p carry on   m map   ? help   q quit"
+  :over(_)              | _     => "m see where the pipes ran   r this storm again   n the next storm   q quit"
 }
 
 // The screen shows no pipe that the worker hasn't found: at any point in a storm, it's the same

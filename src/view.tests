@@ -208,6 +208,38 @@ fn Player.skip_to(edit self, beat: Size) {
   while @app.shift.beat < beat { @app.tick() }
 }
 
+test "the briefing explains the sweep, and all of it fits" {
+  var player = Player { app: App.new(1), session: ui.Session.new((80, 24)) }
+  text = player.screen()
+  for part in [
+    "the sweep: the day crew clears every grate and",
+    "judged once all the water has stopped.",
+    "too deep for doors",
+    "Press Enter to go out.",
+  ] {
+    expect text.contains(part)
+  }
+}
+
+test "the lines under the town say to let the water down, and then what the crew did" {
+  var player = Player.new()
+  player.press("a ")
+
+  for (beat, is_dry, is_swept) in [
+    (1299, false, false),
+    (1300, true, false),
+    (1699, true, false),
+    (1700, false, true),
+  ] {
+    player.skip_to(beat)
+    text = player.screen()
+    expect text.contains("Let the water down before the sweep.") == is_dry
+    expect text.contains("crew has cleared every grate and lifted every sandbag.") == is_swept
+    expect text.contains("Space") == not is_swept
+    expect text.contains("Noted: ")
+  }
+}
+
 test "after the sweep the water runs ten times as fast, and f hurries it further" {
   var player = Player.new()
   player.skip_to(1697)

@@ -6,6 +6,10 @@ import ./town { CoverId, GrateId }
 import ./weather
 
 pub fn status(shift: Shift, outcome: Outcome) -> Text {
+  if shift.is_swept() {
+    return "The sweep: the day crew has cleared every grate and lifted every sandbag."
+  }
+
   match outcome {
     :walked | :waded | :blocked | :raked(_) | :piled(_) => surroundings(shift)
     :already_clear(grate) | :already_choked(grate) => describe_grate(shift, grate)
@@ -65,10 +69,20 @@ pub fn outlet_label(outlet: Outlet?) -> Text {
   }
 }
 
+// Clues still come after the rain, so what's said then leaves room for one.
 pub fn news(shift: Shift) -> Text {
-  finding =
-    shift.latest_finding else return "Listen at a manhole cover ● to learn where its pipe runs."
-  describe_finding(finding)
+  finding = shift.latest_finding.map(describe_finding)
+  if shift.beat < weather.rain_beats {
+    return finding else "Listen at a manhole cover ● to learn where its pipe runs."
+  }
+
+  advice = if shift.is_swept() {
+    "Wait for the water to stop."
+  } else {
+    "Let the water down before the sweep."
+  }
+
+  if finding is some(noted) { "{advice}  {noted}" } else { advice }
 }
 
 fn describe_finding(finding: Finding) -> Text {

@@ -1,3 +1,5 @@
+import ./shift { shift_noting }
+
 test "the news names grates and covers as the map does" {
   expect describe_finding(:feed(15, 8)) == "Noted: grate p feeds manhole 9."
   expect describe_finding(:outlet(0, :cover(2))) == "Noted: manhole 1 runs to manhole 3."
@@ -22,4 +24,13 @@ test "a pipe sounds half full or more when it rattles, and full when it bursts" 
   }
 
   expect strains.size == 3
+}
+
+test "the advice for the dry spell fits the screen, alone or beside the longest finding" {
+  var shift = Shift.new(1)
+  while shift.beat < weather.rain_beats { shift.advance() }
+  advice = "Let the water down before the sweep."
+  expect news(shift_noting(shift, none)) == advice
+  line = news(shift_noting(shift, :outlet(7, :river)))
+  expect line == "{advice}  Noted: manhole 8 runs out to the river." and line.char_count() < 80
 }
