@@ -10,7 +10,7 @@ None.
 4. **Every pipe leads down to the river.** There are no loops and no dead ends.
 5. **My notebook never lies,** and until the storm is over the screen shows no pipe that I haven't found.
 6. **I have the same few sandbags all storm.** None is lost or made.
-7. **Letting down pays.** On average, storing the storm and letting it down lets in at most half as much as raking every grate, and at most two thirds as much as storing it and never letting it down. It also beats staying in bed. This needn't hold in each storm. Five stars are possible in some storm, though not in every one.
+7. **Letting down pays.** On average, storing the storm and letting it down lets in at most half as much as raking every grate, and at most two thirds as much as storing it and never letting it down. It also beats staying in bed. This needn't hold in each storm. Five stars must be possible in some storm, but needn't be in every one.
 8. **The report is final.** When it comes, no more water would move, however long I waited.
 
 Rules 1 to 6 hold through the dry spell and the sweep as well.
@@ -29,7 +29,7 @@ Rules 1 to 6 hold through the dry spell and the sweep as well.
 - A turn that misses a lane or a gate by one tile steps toward it.
 - Up to three orders wait while the worker is busy, and any more are dropped. So is a step that would wait right behind one in the same direction, since it can't be told from a held key.
 - Listening goes on until the worker is told to do something else, and another Space takes no time. A grate that's choked or dry can't be heard.
-- A rattling or burst cover within 12 tiles gives away one thing that runs into it every six beats, even after the sweep.
+- A rattling or burst cover within 12 tiles gives away one thing that runs into it about every six beats, even after the sweep.
 - `b` lifts a sandbag that's within reach rather than lay another, so two never lie side by side.
 - A sandbag can't go on a grate or a cover, and water that's deep enough runs over one.
 - A cellar holds 500 units, and never drains. The river wall keeps the streets from draining except by the pipes.

@@ -1,6 +1,6 @@
 # Every Grate You Clear
 
-A full-screen terminal game. You're a hillside town's only street worker, a cloudburst is coming, and leaves are choking the drains. Each grate that you clear empties its street into pipes that you can't see, and an overloaded pipe lifts a manhole farther down. Keep the cellars dry. A storm takes about three and a half minutes.
+A full-screen terminal game. You're a hillside town's only street worker, a cloudburst is coming, and leaves are choking the drains. Each grate that you clear empties its street into pipes that you can't see, and an overloaded pipe lifts a manhole farther down. Keep the cellars dry. A storm takes about five minutes.
 
     stet build
     tmp/main              # a random storm
@@ -25,10 +25,19 @@ It needs a UTF-8 terminal of at least 80 by 24, and looks best with 256 colors.
 - A sandbag in a lane, just below a gate (`==`), turns the water into that park or parking lot. Choke its drain to hold the water, and open it a little between cloudbursts.
 - A sandbag on a doorstep shields that one cellar, until the water is deep enough to run over it. It also dams the street, which can flood someone else.
 
+## The sweep
+The rain stops with about a minute left on the clock. Use that dry spell to let the stored water down, no faster than the pipes can take it.
+
+At 0:00 comes the sweep. The day crew clears every grate and puts every sandbag back on the barrow, so whatever is still stored comes down at once. You can give no more orders, and you watch the water run at ten times the usual speed. `f`, `m`, `p`, `?` and `q` work as before.
+
+The report comes when the water has stopped moving. It judges your cellars against the same storm with nobody at work, and says how much got into them after the sweep.
+
 ## What's proved
 - Every whole unit of rain that the weather has brought so far is on the streets, in the pipes, in a cellar or out to the river.
 - A manhole bursts only when its pipe is overloaded, and only the excess comes out. In every beat, a cover spouts exactly what its pipe held, plus what ran in from its own grates and the pipes above, less what it passed on and what it can hold. That water lands on the cover's own tile, and no other water comes back up.
-- A cellar never drains, and holds 500 units at most. The report counts just the water in the cellars, and gives five stars exactly when there's none.
+- A cellar never drains, and holds 500 units at most. The report counts just the water in the cellars, and gives five stars exactly when there's none. Its figure for after the sweep is what your cellars have gained since then.
+- The report is final: when it comes, any number of further beats would leave every tile, pipe and cellar, and the river, as they are. The storm ends with the first beat after the sweep that changes none of them.
+- From the sweep on, every grate is clear, no sandbag is out, nobody is listening, and an order changes nothing.
 - The network never changes during a storm. Whatever keys are pressed, the report can't come and new pipes can't be laid until the storm has run to its last beat.
 - Once a storm's clock has started, you can only quit it from a pause, apart from by Ctrl-C.
 - Every pipe leads to the river, with no loops.
@@ -38,11 +47,11 @@ It needs a UTF-8 terminal of at least 80 by 24, and looks best with 256 colors.
 - An order that changes nothing takes no time.
 
 ## What's only tested
-- **The water:** how hard it rains, how it runs over the streets, how much a grate takes, when a cover starts to rattle and when a cellar starts to fill. The proofs alone would allow water that never moves. It's also only tested that pipes run downhill, that each carries something, and that each cover has its tile to itself.
+- **The water:** how hard it rains, how it runs over the streets, how much a grate takes, when a cover starts to rattle and when a cellar starts to fill. The proofs alone would allow water that never moves. It's also only tested that the water does come to rest, so that the storm ends, that pipes run downhill, that each carries something, and that each cover has its tile to itself.
 - **The notebook:** how often a rattle gives a clue, that a running grate does get heard, and how distance is measured.
 - **The report:** the figures for the storm with nobody at work, and the verdicts below five stars.
-- **The screen and the keys:** what each key does, and that what's drawn is right. The proof about hidden pipes stops at the 80 by 24 picture, before it's put on the terminal.
-- **The balance.** In src/balance.tests, scripted players show over 16 storms that storing the rain beats raking everything and staying in bed. They don't show that knowing the pipes helps: a storing player who never looks at them does as well as one who peeks at their flows. Not every storm is known to have a perfect finish.
+- **The screen and the keys:** what each key does, how fast the storm runs, that speed and pauses don't change its result, and that what's drawn is right, including how much is stored. The proof about hidden pipes stops at the 80 by 24 picture, before it's put on the terminal.
+- **The balance.** In src/balance.tests, scripted players show over 100 storms that storing the rain and letting it down lets in, on average, at most half as much as raking everything, and at most two thirds as much as never letting it down. They don't show that knowing the pipes helps, since the best of them never looks at one. It keeps every cellar dry in a few storms, such as 437 and 873.
 
 The proofs don't rule out a crash or a hang. Indexes and arithmetic that the compiler can't prove safe are checked at run time, and so is the rule that a busy worker takes no order.
 
@@ -51,6 +60,6 @@ The proofs don't rule out a crash or a hang. Indexes and arithmetic that the com
 |-|-|
 | town, network, weather | The map, the hidden pipes and the rain |
 | flood | Where all the water is, and how it moves |
-| shift, notebook, report | The worker's storm, what they've found, and the verdict |
+| shift, notebook, report | The worker's storm and its sweep, what they've found, and the verdict |
 | app, view, main | Pausing and queued orders, the keys, and the terminal |
 | scene, pipe_map, panel, cards, words, palette | Drawing |

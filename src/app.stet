@@ -65,7 +65,7 @@ pub fn App.tick(edit self) {
   @shift.advance()
   if @shift.is_swept() {
     @waiting.clear()
-    @last_outcome = :walked
+    @last_outcome = :walked  // The worker may have been kneeling at a cover.
   }
 
   @work()

@@ -1,5 +1,4 @@
-// One storm, from the first drop until the water has stopped, and what the street worker does in
-// it.
+// One storm, from the first drop until the water stops, and what the street worker does in it.
 import random { Rng }
 import ./flood { Flood }
 import ./network { Network }
@@ -183,7 +182,7 @@ pub fn Shift.advance(edit self) {
     @latest_finding = heard
   }
 
-  // The sweep.
+  // The sweep follows the beat, so a listener still hears the last one.
   if @beat == shift_beats {
     @leaves = [0; town.grate_count]
     @barrow += @sandbags.size
