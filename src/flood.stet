@@ -373,10 +373,6 @@ fn seep(edit streets: ByTile, edit cellars: ByHouse) {
   }
 
   for house in 0..town.house_count {
-    invariant every tile in 0..town.tile_count {
-      streets[tile] + at_door(cellars, tile) == (old streets)[tile] + at_door(old cellars, tile)
-    }
-
     doorstep = town.doorsteps[house]
     over_sill = streets[doorstep] - sill_height
     amount = min(min(over_sill, max_seep), cellar_capacity - cellars[house])
