@@ -59,7 +59,7 @@ test "b lifts a sandbag that's a step away, and lays another from two steps" {
 test "the report comes on the storm's last beat, and not before" {
   var app = App.new(43)
   app.resume()
-  for _ in 1..shift.shift_beats + 1013 { app.tick() }
+  for _ in 1..shift.shift_beats + 1461 { app.tick() }
   app.pause()
   app.resume()
   expect app.phase == :working

@@ -164,13 +164,13 @@ test "on average, letting down lets in at most half as much as raking, and two t
   expect 2 * let_down <= raked and 3 * let_down <= 2 * hoarded
 
   // These figures are rough, since they depend on the order of the jobs.
-  for (mean, about) in [(let_down, 1400), (hoarded, 2700), (raked, 3150)] {
+  for (mean, about) in [(let_down, 1400), (hoarded, 2700), (raked, 3000)] {
     expect (mean - about).abs() <= about / 20
   }
 }
 
 test "in some storms, every cellar can be kept dry" {
-  expect damage(:let_down, each(437, 873)) == 0
+  expect damage(:let_down, each(286, 726)) == 0
 }
 
 test "the report doesn't come while stored water is still running in at the doors" {

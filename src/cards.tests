@@ -36,7 +36,7 @@ test "every verdict fits on the card" {
 }
 
 test "with no orders, both columns have the storm's final figures, and there are no stars" {
-  (seed, dry, damage, late) = each((u32(43), 2, "6,957", 182), (5, 3, "6,669", 0))
+  (seed, dry, damage, late) = each((u32(43), 2, "6,896", 179), (5, 5, "6,000", 0))
   var idle = Shift.new(seed)
   while not idle.is_over() { idle.advance() }
   report = Report.new(idle)

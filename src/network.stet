@@ -35,21 +35,32 @@ spec fn runs_on(cover: Int, outlet: Outlet) -> Bool {
 const beats_held = 8
 const shaft_capacity = 300
 
+// The old culvert is under one of the covers above Water Street. It runs straight to the river, and
+// carries this much more in a beat than a fair pipe would.
+const upper_covers = 7
+const culvert_extra_flow = 30
+
+pub fn is_culvert(cover: CoverId, outlet: Outlet) -> Bool {
+  cover < upper_covers and outlet == :river
+}
+
 // A grate feeds a cover that's at most this many tiles away.
 const longest_feed = 12
 
 pub fn Network.new(edit rng: Rng) -> Network {
   feeds = choose_feeds(edit rng)
+  culvert = rng.below(upper_covers)
   var pipes = [Pipe { outlet: :river, bore: :fair, flow: 0, capacity: 0 }; town.cover_count]
 
   var tiles_above: [Size; town.cover_count] = [0; town.cover_count]
   for grate, cover in feeds { tiles_above[cover] += town.grates[grate].catchment }
 
   for cover in 0..town.cover_count {
-    outlet = choose_outlet(edit rng, cover)
+    outlet = if cover == culvert { Outlet.river } else { choose_outlet(edit rng, cover) }
     if outlet is :cover(next) { tiles_above[next] += tiles_above[cover] }
     bore = choose_bore(edit rng, outlet)
-    flow = (bore.flow_per_hundred_tiles * tiles_above[cover]).ceil_div(100)
+    extra = if cover == culvert { culvert_extra_flow } else { 0 }
+    flow = (bore.flow_per_hundred_tiles * tiles_above[cover]).ceil_div(100) + extra
     pipes[cover] = Pipe { outlet, bore, flow, capacity: shaft_capacity + beats_held * flow }
   }
 

@@ -2,7 +2,7 @@ import random
 
 // In this network, cover 1 takes grate b and runs to cover 3, and so does cover 2 with grate c.
 fn flood_after(beats: Size, rain: Size, intake: Size) -> Flood {
-  var rng = random.new(1)
+  var rng = random.new(41)
   var flood = Flood.new(Network.new(edit rng))
   for _ in 0..beats { flood.advance(rain, [intake; town.grate_count], []) }
   flood
@@ -14,7 +14,7 @@ test "listening gives the outlet, then each running grate, and nothing about oth
   expect notebook.listen(flood, 0) == :outlet(0, :cover(2))
   expect notebook.listen(flood, 0) == :feed(1, 0)
   expect notebook.listen(flood, 0) is none
-  expect notebook.bores[0] == :wide and notebook.route_from(0) == [0, 2]
+  expect notebook.bores[0] == :narrow and notebook.route_from(0) == [0, 2]
   expect notebook.outlets.count(outlet => outlet is not none) == 1
 }
 

@@ -27,11 +27,11 @@ fn panel_after(beats: Size) -> Text {
 test "at the sweep of storm 43, the panel says how much of the streets' water is stored" {
   expect panel_after(1700).lines()[3..10].join("\n") == """
     Rain so far     122,265
-      on streets     83,101
-        of it stored 19,440
+      on streets     81,657
+        of it stored 18,878
       in pipes            0
-      in cellars      6,775
-      to the river   32,389
+      in cellars      6,717
+      to the river   33,891
     Dry cellars     3 of 17
     """
 }
@@ -50,11 +50,11 @@ test "the forecast shows three cloudbursts, and then the dry spell" {
 }
 
 test "the notebook starts blank, and fills in as the worker listens" {
-  var shift = Shift.new(1)
+  var shift = Shift.new(41)
   expect panel_text(shift).contains("●1 ?      ?")
   _ = shift.obey(:walk(:left))
   shift.advance()
   _ = shift.obey(:listen)
   for _ in 0..40 { shift.advance() }
-  expect panel_text(shift).contains("●1 wide   3     b")
+  expect panel_text(shift).contains("●1 narrow 3     b")
 }

@@ -26,7 +26,7 @@ test "doing nothing comes out just the same as staying in bed" {
 }
 
 test "the figures for nobody at work don't depend on the worker" {
-  var worked = Shift.new(7), idle = Shift.new(7)
+  var worked = Shift.new(2), idle = Shift.new(2)
 
   // This sandbag is on a doorstep in Ridge Road's dip.
   for order in [shift.Order.walk(:right), :walk(:right), :sandbag] {

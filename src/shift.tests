@@ -107,14 +107,14 @@ fn Shift.account(self) -> [Int; 4] {
   [@flood.streets.sum(), @flood.pipes.sum(), @flood.cellars.sum(), @flood.river]
 }
 
-test "left alone, storm 43 is over 1,013 beats after the sweep" {
+test "left alone, storm 43 is over 1,461 beats after the sweep" {
   var shift = Shift.new(43)
   for _ in 0..1700 { shift.advance() }
-  expect shift.account() == [83_101, 0, 6_775, 32_389] and shift.flood.dry_cellars() == 3
+  expect shift.account() == [81_657, 0, 6_717, 33_891] and shift.flood.dry_cellars() == 3
   expect shift.is_swept() and not shift.is_over()
   while not shift.is_over() { shift.advance() }
-  expect shift.beat == 1700 + 1013
-  expect shift.account() == [732, 0, 6_957, 114_576] and shift.flood.dry_cellars() == 2
+  expect shift.beat == 1700 + 1461
+  expect shift.account() == [732, 0, 6_896, 114_637] and shift.flood.dry_cellars() == 2
 }
 
 test "the worker changes neither the pipes nor the weather" (seed: Seed, orders: List<Order>) {
@@ -156,7 +156,7 @@ test "every house can be sandbagged" {
 }
 
 test "the worker listens until the next order" {
-  var shift = shift_at(town.covers[0])
+  var shift = Shift { ..Shift.new(41), worker: town.covers[0] }
   shift.leaves[ridge_dip] = 0
   expect shift.finish(:listen) == :knelt(0) and shift.notebook.outlets[0] == :cover(2)
   for _ in 0..30 { shift.advance() }

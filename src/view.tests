@@ -36,7 +36,7 @@ fn Player.press(edit self, keys: Str) {
 test "the town is drawn with its streets, grates, covers and worker" {
   var player = Player.new()
   text = player.screen()
-  expect ["Ridge Road", "#p", "●9", "@"].all(part => text.contains(part))
+  expect ["Ridge Road", "▒p", "●9", "@"].all(part => text.contains(part))
 }
 
 test "the storm moves on by itself, and deep water shows" {
@@ -71,7 +71,7 @@ test "b lays a sandbag, and lifts it again" {
 }
 
 test "Space at a cover listens, and a grate then shows where it drains" {
-  var player = Player.new()
+  var player = Player.new(41)
   player.press("dd   ")
   expect player.screen().contains("clear. It drains to ?")
   player.press("aaa ")
@@ -97,11 +97,17 @@ test "known pipes are drawn while m is on, or from the grate that the worker is 
   expect player.sees_pipes()
 }
 
-// Storms also differ in their number and their leaves, so this leaves those out.
+// Storms also differ in their number and their leaves, so this leaves those out. It also joins the
+// panel's totals for the pipes and the river, since water gets out sooner by some routes.
 fn opening_screen(seed: u32) -> Text {
   var player = Player.new(seed)
   player.press("m")
+  flood = player.app.shift.flood
   var text = player.screen().replace("Storm {seed}", "Storm")
+  for (name, units) in [("in pipes    ", flood.pipes.sum()), ("to the river", flood.river)] {
+    text = text.replace(name + "{units}".pad_start(9), "{flood.pipes.sum() + flood.river}")
+  }
+
   for leaves in ["░", "▒", "▓"] { text = text.replace(leaves, "#") }
   text
 }
@@ -261,8 +267,8 @@ test "storm 5 ends the same, whether it's watched, hurried or paused" {
     player.wait(1)
   }
 
-  expect player.app.shift.beat == 1700 + 1572
-  expect player.app.phase is :over(report) and report.damage == 6_669
+  expect player.app.shift.beat == 1700 + 1391
+  expect player.app.phase is :over(report) and report.damage == 6_000
   expect player.app.shift.flood == player_after_storm(5).app.shift.flood
 }
 
