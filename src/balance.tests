@@ -57,7 +57,7 @@ fn is_lull(beat: Size) -> Bool {
   weather.rainfall(beat) < 100 and weather.rainfall(beat + 60) < 100
 }
 
-// This is more than a player can know, since the notebook shows a pipe's bore and never its flow.
+// A player would have to listen at each cover on the way to know this.
 fn least_flow_below(shift: Shift, grate: GrateId) -> Int {
   network = shift.flood.network
   var cover = network.feeds[grate], least = network.pipes[cover].flow

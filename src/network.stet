@@ -7,14 +7,14 @@ pub type Outlet = river | cover(CoverId)
 
 // How well a pipe suits the streets above it: the units that it carries in a beat for each hundred
 // tiles of them. The worst cloudburst drops about 130 on those, which no pipe can keep up with.
-pub table Bore | flow_per_hundred_tiles: Size {
-  narrow       | 65
-  fair         | 85
-  wide         | 110
+table Bore | flow_per_hundred_tiles: Size {
+  narrow   | 65
+  fair     | 85
+  wide     | 110
 }
 
 // A pipe passes on at most `flow` units in a beat, and is overloaded by more than `capacity`.
-pub data Pipe { outlet: Outlet, bore: Bore, flow: Size, capacity: Size }
+pub data Pipe { outlet: Outlet, flow: Size, capacity: Size }
 
 pub type Network {
   pub readonly pipes: [Pipe; town.cover_count],
@@ -50,7 +50,7 @@ const longest_feed = 12
 pub fn Network.new(edit rng: Rng) -> Network {
   feeds = choose_feeds(edit rng)
   culvert = rng.below(upper_covers)
-  var pipes = [Pipe { outlet: :river, bore: :fair, flow: 0, capacity: 0 }; town.cover_count]
+  var pipes = [Pipe { outlet: :river, flow: 0, capacity: 0 }; town.cover_count]
 
   var tiles_above: [Size; town.cover_count] = [0; town.cover_count]
   for grate, cover in feeds { tiles_above[cover] += town.grates[grate].catchment }
@@ -61,7 +61,7 @@ pub fn Network.new(edit rng: Rng) -> Network {
     bore = choose_bore(edit rng, outlet)
     extra = if cover == culvert { culvert_extra_flow } else { 0 }
     flow = (bore.flow_per_hundred_tiles * tiles_above[cover]).ceil_div(100) + extra
-    pipes[cover] = Pipe { outlet, bore, flow, capacity: shaft_capacity + beats_held * flow }
+    pipes[cover] = Pipe { outlet, flow, capacity: shaft_capacity + beats_held * flow }
   }
 
   Network { pipes, feeds }

@@ -1,7 +1,7 @@
 // What the worker has found out about the pipes. The screen takes all that it says about them from
 // here, and not from the network.
 import ./flood { Flood }
-import ./network { Bore, Network, Outlet }
+import ./network { Network, Outlet }
 import ./town { CoverId, GrateId, Tile }
 
 // A rattle can be studied from this many tiles away, and gives a clue once in so many beats.
@@ -13,7 +13,7 @@ pub type Finding = feed(GrateId, CoverId) | outlet(CoverId, Outlet)
 pub type Notebook {
   pub readonly feeds: [CoverId?; town.grate_count] = [none; town.grate_count],
   pub readonly outlets: [Outlet?; town.cover_count] = [none; town.cover_count],
-  pub readonly bores: [Bore?; town.cover_count] = [none; town.cover_count],
+  pub readonly flows: [Size?; town.cover_count] = [none; town.cover_count],
   beats_watched: [Size; town.cover_count] = [0; town.cover_count],
 }
 
@@ -23,13 +23,13 @@ pub spec fn Notebook.is_true_of(self, network: Network) -> Bool {
   })
     and every cover in 0..town.cover_count {
       (@outlets[cover] is none or @outlets[cover] == network.pipes[cover].outlet)
-        and (@bores[cover] is none or @bores[cover] == network.pipes[cover].bore)
+        and (@flows[cover] is none or @flows[cover] == network.pipes[cover].flow)
     }
 }
 
 pub spec fn Notebook.is_blank(self) -> Bool {
   (every feed in @feeds { feed is none })
-    and every cover in 0..town.cover_count { @outlets[cover] is none and @bores[cover] is none }
+    and every cover in 0..town.cover_count { @outlets[cover] is none and @flows[cover] is none }
 }
 
 pub spec fn Notebook.has(self, finding: Finding) -> Bool {
@@ -43,7 +43,7 @@ pub spec fn Notebook.has(self, finding: Finding) -> Bool {
 pub spec fn Notebook.keeps(self, earlier: Notebook) -> Bool {
   (every grate, feed in earlier.feeds { feed is none or @feeds[grate] == feed })
     and (every cover, outlet in earlier.outlets { outlet is none or @outlets[cover] == outlet })
-    and every cover, bore in earlier.bores { bore is none or @bores[cover] == bore }
+    and every cover, flow in earlier.flows { flow is none or @flows[cover] == flow }
 }
 
 // Each note that `earlier` lacks could be heard with an ear to the cover `ear`, or is of something
@@ -66,7 +66,7 @@ pub spec fn Notebook.is_earned_since(
         or (flood.network.pipes[cover].outlet is :cover(next)
           and is_seen_rattling(flood, eye, next))
     })
-    and every cover in 0..town.cover_count { @bores[cover] == earlier.bores[cover] or ear == cover }
+    and every cover in 0..town.cover_count { @flows[cover] == earlier.flows[cover] or ear == cover }
 }
 
 spec fn is_seen_rattling(flood: Flood, eye: Tile?, cover: CoverId) -> Bool {
@@ -82,29 +82,29 @@ pub fn Notebook.complete(network: Network) -> Notebook {
   claim result.is_true_of(network)
   claim every feed in result.feeds { feed is not none }
   claim every cover in 0..town.cover_count {
-    result.outlets[cover] is not none and result.bores[cover] is not none
+    result.outlets[cover] is not none and result.flows[cover] is not none
   }
 
   var notebook = Notebook {}
   for grate, cover in network.feeds { notebook.feeds[grate] = cover }
   for cover, pipe in network.pipes {
     notebook.outlets[cover] = pipe.outlet
-    notebook.bores[cover] = pipe.bore
+    notebook.flows[cover] = pipe.flow
   }
 
   notebook
 }
 
-// One beat with an ear to a cover. It gives the pipe's bore and outlet first, and then the grates
+// One beat with an ear to a cover. It gives the pipe's flow and outlet first, and then the grates
 // that are running into it, one at a time.
 pub fn Notebook.listen(edit self, flood: Flood, cover: CoverId) -> Finding? {
   claim if (old self).is_true_of(flood.network) { @is_true_of(flood.network) and @keeps(old self) }
   claim @is_earned_since(old self, flood, cover, none)
-  claim @bores[cover] is not none and @outlets[cover] is not none
+  claim @flows[cover] is not none and @outlets[cover] is not none
   claim if result is some(finding) { @has(finding) }
 
   pipe = flood.network.pipes[cover]
-  @bores[cover] = pipe.bore
+  @flows[cover] = pipe.flow
   if @outlets[cover] is not none { return @hear_grate(flood, cover) }
   @outlets[cover] = pipe.outlet
   :outlet(cover, pipe.outlet)

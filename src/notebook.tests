@@ -14,7 +14,7 @@ test "listening gives the outlet, then each running grate, and nothing about oth
   expect notebook.listen(flood, 0) == :outlet(0, :cover(2))
   expect notebook.listen(flood, 0) == :feed(1, 0)
   expect notebook.listen(flood, 0) is none
-  expect notebook.bores[0] == :narrow and notebook.route_from(0) == [0, 2]
+  expect notebook.flows[0] == 6 and notebook.route_from(0) == [0, 2]
   expect notebook.outlets.count(outlet => outlet is not none) == 1
 }
 

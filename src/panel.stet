@@ -21,7 +21,7 @@ pub fn draw(shift: Shift, signs: Signs) -> Frame {
   put_pair(edit frame, 9, "Dry cellars", "{dry} of {town.house_count}", ink(palette.plaster))
   put_pair(edit frame, 10, "Sandbags", scene.sandbag.repeat(shift.barrow), ink(palette.sand))
 
-  frame.put(0, 11, "── pipe ─ to ─ grates ─", ink(palette.faint))
+  frame.put(0, 11, "─ flow  to ─── grates ─", ink(palette.faint))
   for cover, strain in signs.strains { draw_note(edit frame, 12 + cover, shift, cover, strain) }
   frame
 }
@@ -68,8 +68,9 @@ fn draw_note(edit frame: Frame, row: Int, shift: Shift, cover: CoverId, strain: 
   notebook = shift.notebook
   mark = "{scene.cover_mark(strain, shift.beat)}{town.cover_label(cover)}"
   frame.put(0, row, mark, scene.cover_style(strain))
-  frame.put(3, row, notebook.bores[cover].map(bore => bore.name) else "?", ink(palette.faint))
-  frame.put(10, row, words.outlet_label(notebook.outlets[cover]), ink(palette.chalk))
+  flow = notebook.flows[cover].map(units => "{units}") else "?"
+  frame.put(3, row, flow.pad_start(3), ink(palette.chalk))
+  frame.put(8, row, words.outlet_label(notebook.outlets[cover]), ink(palette.chalk))
 
   var column = 16
   for grate in 0..town.grate_count {

@@ -1,3 +1,5 @@
+import ./shift { shift_knowing_all }
+
 fn panel_text(shift: Shift) -> Text { draw(shift, shift.flood.signs()).text() }
 
 fn number_on(text: Str, name: Str) -> Int {
@@ -51,10 +53,20 @@ test "the forecast shows three cloudbursts, and then the dry spell" {
 
 test "the notebook starts blank, and fills in as the worker listens" {
   var shift = Shift.new(41)
-  expect panel_text(shift).contains("●1 ?      ?")
+  expect panel_text(shift).contains("●1   ?  ?")
   _ = shift.obey(:walk(:left))
   shift.advance()
   _ = shift.obey(:listen)
   for _ in 0..40 { shift.advance() }
-  expect panel_text(shift).contains("●1 narrow 3     b")
+  expect panel_text(shift).contains("●1   6  3       b")
+}
+
+test "after a storm, the notebook has every pipe's own flow, and room for all its grates" {
+  shift = Shift.new(u32(each(0..20)))
+  network = shift.flood.network
+  rows = panel_text(shift_knowing_all(shift)).lines()[12..]
+  for cover, pipe in network.pipes {
+    [_, flow, _, grates] = rows[cover].words().list() else { panic("not a note: {rows[cover]}") }
+    expect flow.to_int() == pipe.flow and grates.size == network.feeds.count(feed => feed == cover)
+  }
 }

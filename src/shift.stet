@@ -17,7 +17,7 @@ pub const max_leaves = 3
 pub type Leaves = Int where 0 <= it <= max_leaves
 
 // The most that a grate swallows in a beat.
-table intake(leaves: Leaves) -> Size {
+pub table intake(leaves: Leaves) -> Size {
   0 => 40
   1 => 18
   2 => 7
@@ -158,9 +158,9 @@ pub fn Shift.advance(edit self) {
       and @notebook.is_earned_since(old @notebook, @flood, old @listening_at, @worker)
   }
 
-  // One beat of listening always tells a pipe's bore and outlet.
+  // One beat of listening always tells a pipe's flow and outlet.
   claim if old @listening_at is some(cover) {
-    @notebook.bores[cover] is not none and @notebook.outlets[cover] is not none
+    @notebook.flows[cover] is not none and @notebook.outlets[cover] is not none
   }
 
   if @is_over() { return }

@@ -12,6 +12,16 @@ pub fn shift_noting(shift: Shift, latest_finding: Finding?) -> Shift {
   Shift { ..shift, latest_finding }
 }
 
+// The same moment of a storm, with a full notebook.
+pub fn shift_knowing_all(shift: Shift) -> Shift {
+  Shift { ..shift, notebook: Notebook.complete(shift.flood.network) }
+}
+
+// The same moment of a storm, with as many leaves on every grate.
+pub fn shift_under(shift: Shift, leaves: Leaves) -> Shift {
+  Shift { ..shift, leaves: [leaves; town.grate_count] }
+}
+
 // Whether 1,000 more beats of the water's rules would each leave all of it where it is.
 pub fn stays_put(shift: Shift) -> Bool {
   var later = copy shift.flood
@@ -173,8 +183,8 @@ test "all storm long, a worker who only watches gets at most a clue for six beat
     shift.advance()
     if shift.is_over() {
       expect (earlier.latest_finding is not none) == beats_rattled.any(beats => beats >= 6)
-      expect earlier.notebook.bores.all(bore => bore is none)
-      expect shift.notebook.bores.all(bore => bore is not none)
+      expect earlier.notebook.flows.all(flow => flow is none)
+      expect shift.notebook.flows.all(flow => flow is not none)
       return
     }
 

@@ -73,13 +73,13 @@ test "b lays a sandbag, and lifts it again" {
 test "Space at a cover listens, and a grate then shows where it drains" {
   var player = Player.new(41)
   player.press("dd   ")
-  expect player.screen().contains("clear. It drains to ?")
+  expect player.screen().contains("clear. Up to 40 a beat go to ?")
   player.press("aaa ")
   player.wait(30)
   expect player.screen().contains("You listen. The pipe is 0% full, and runs 1 → 3 → ?")
   expect player.screen().contains("Noted: grate b feeds manhole 1.")
   player.press("ddd")
-  expect player.screen().contains("It drains to 1 → 3 → ?")
+  expect player.screen().contains("Up to 40 a beat go to 1 → 3 → ?")
 }
 
 fn Player.sees_pipes(edit self) -> Bool { @screen().char_list().any(char => char is '⠁'..='⣿') }
@@ -124,7 +124,7 @@ fn rewired(shift: Shift, seed: u32) -> Network {
   for grate, found in shift.notebook.feeds { feeds[grate] = found else feeds[grate] }
   for cover, edit pipe in pipes {
     pipe.outlet = shift.notebook.outlets[cover] else pipe.outlet
-    pipe.bore = shift.notebook.bores[cover] else pipe.bore
+    pipe.flow = shift.notebook.flows[cover] else pipe.flow
     pipe.capacity = shift.flood.network.pipes[cover].capacity
   }
 
@@ -295,7 +295,7 @@ test "while the water runs after the sweep, m shows only the pipes that have bee
   player.skip_to(1720)
   player.press("qm")
   notebook = player.app.shift.notebook
-  expect notebook.outlets.has(none) and notebook.bores.all(bore => bore is none)
+  expect notebook.outlets.has(none) and notebook.flows.all(flow => flow is none)
   expect player.sees_pipes() == (player.app.shift.latest_finding is not none)
   other = app_over(player.app, rewired(player.app.shift, 2))
   var twin = Player { app: other, session: ui.Session.new((80, 24)) }
@@ -344,7 +344,7 @@ test "r plays the same storm again, and n the next one" {
   player.press(key)
   expect player.app.shift.seed == next and player.app.shift.beat == 2
   expect player.app.shift.flood.network == App.new(u32(next)).shift.flood.network
-  expect player.screen().contains("●1 ?")
+  expect player.screen().contains("●1   ?  ?")
 }
 
 test "r and n do nothing during a storm, even in a pause or on the help page" {

@@ -1,7 +1,7 @@
 // The lines under the map, which say what the worker has just done, is standing by and has found.
 import ./network { Outlet }
 import ./notebook { Finding, Notebook }
-import ./shift { Leaves, Outcome, Shift }
+import ./shift { Leaves, Outcome, Shift, intake }
 import ./town { CoverId, GrateId }
 import ./weather
 
@@ -39,7 +39,8 @@ fn surroundings(shift: Shift) -> Text {
 fn describe_grate(shift: Shift, grate: GrateId) -> Text {
   state = choking(shift.leaves[grate])
   route = shift.notebook.feeds[grate].map(cover => describe_route(shift.notebook, cover)) else "?"
-  "Grate {town.grate_label(grate)}, {town.grates[grate].name}: {state}. It drains to {route}"
+  name = "Grate {town.grate_label(grate)}, {town.grates[grate].name}"
+  "{name}: {state}. Up to {intake(shift.leaves[grate])} a beat go to {route}"
 }
 
 table choking(leaves: Leaves) -> Str {
@@ -73,7 +74,8 @@ pub fn outlet_label(outlet: Outlet?) -> Text {
 pub fn news(shift: Shift) -> Text {
   finding = shift.latest_finding.map(describe_finding)
   if shift.beat < weather.rain_beats {
-    return finding else "Listen at a manhole cover ● to learn where its pipe runs."
+    return finding
+      else "Listen at a manhole cover ● to learn where its pipe runs, and what it carries."
   }
 
   advice = if shift.is_swept() {

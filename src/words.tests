@@ -1,4 +1,4 @@
-import ./shift { shift_noting }
+import ./shift { shift_knowing_all, shift_noting, shift_under }
 
 test "the news names grates and covers as the map does" {
   expect describe_finding(:feed(15, 8)) == "Noted: grate p feeds manhole 9."
@@ -33,4 +33,15 @@ test "the advice for the dry spell fits the screen, alone or beside the longest 
   expect news(shift_noting(shift, none)) == advice
   line = news(shift_noting(shift, :outlet(7, :river)))
   expect line == "{advice}  Noted: manhole 8 runs out to the river." and line.char_count() < 80
+}
+
+test "a grate's line says the most that it takes, and fits the screen with its whole route" {
+  (leaves, most) = each((0, 40), (1, 18), (2, 7), (3, 0))
+  for seed in 0..50 {
+    shift = shift_under(shift_knowing_all(Shift.new(u32(seed))), leaves)
+    for grate in 0..town.grate_count {
+      line = describe_grate(shift, grate)
+      expect line.contains("Up to {most} a beat") and line.char_count() < 80
+    }
+  }
 }
