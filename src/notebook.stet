@@ -10,6 +10,10 @@ pub const beats_per_clue = 6
 
 pub type Finding = feed(GrateId, CoverId) | outlet(CoverId, Outlet)
 
+pub fn Finding.is_culvert(self) -> Bool {
+  self is :outlet(cover, outlet) and network.is_culvert(cover, outlet)
+}
+
 pub type Notebook {
   pub readonly feeds: [CoverId?; town.grate_count] = [none; town.grate_count],
   pub readonly outlets: [Outlet?; town.cover_count] = [none; town.cover_count],

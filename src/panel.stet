@@ -70,7 +70,7 @@ fn draw_note(edit frame: Frame, row: Int, shift: Shift, cover: CoverId, strain: 
   frame.put(0, row, mark, scene.cover_style(strain))
   flow = notebook.flows[cover].map(units => "{units}") else "?"
   frame.put(3, row, flow.pad_start(3), ink(palette.chalk))
-  frame.put(8, row, words.outlet_label(notebook.outlets[cover]), ink(palette.chalk))
+  frame.put(8, row, words.outlet_label(notebook, cover), ink(palette.chalk))
 
   var column = 16
   for grate in 0..town.grate_count {

@@ -35,6 +35,9 @@ const beats_per_gust = 20
 
 pub const sandbag_count = 4
 
+// The news of the culvert stays up this long. Its grates are heard in the very next beats.
+const culvert_news_beats = 30
+
 pub type Order = walk(Direction) | rake | pile | sandbag | listen
 
 // What came of an order.
@@ -81,6 +84,7 @@ pub type Shift {
   pub readonly latest_finding: Finding? = none,
   pub readonly listening_at: CoverId? = none,     // which lasts until any other order
   pub readonly damage_at_sweep: flood.Units = 0,  // the water in the cellars then
+  news_held_until: Size = 0,
   busy_until: Size = 0,
   has_settled: Bool = false,
 
@@ -177,9 +181,15 @@ pub fn Shift.advance(edit self) {
 
   @beat += 1
 
-  if @notebook.watch(@flood, @worker) is some(seen) { @latest_finding = seen }
-  if @listening_at is some(cover) and @notebook.listen(@flood, cover) is some(heard) {
+  if @notebook.watch(@flood, @worker) is some(seen) and @beat >= @news_held_until {
+    @latest_finding = seen
+  }
+
+  if @listening_at is some(cover)
+      and @notebook.listen(@flood, cover) is some(heard)
+      and @beat >= @news_held_until {
     @latest_finding = heard
+    if heard.is_culvert() { @news_held_until = @beat + culvert_news_beats }
   }
 
   // The sweep follows the beat, so a listener still hears the last one.

@@ -1,3 +1,5 @@
+import ./network { Outlet }
+
 const ridge_dip = 1
 
 fn shift_at(tile: Tile) -> Shift { Shift { ..Shift.new(1), worker: tile } }
@@ -175,6 +177,19 @@ test "the worker listens until the next order" {
   expect shift.listening_at is none
 }
 
+test "no other finding takes the culvert's place in the news for 30 beats" {
+  var shift = shift_at(town.covers[0])
+  _ = shift.obey(:listen)
+  wait = each(1, 29, 30)
+  for _ in 0..wait { shift.advance() }
+  expect shift.latest_finding == :outlet(0, :river)
+
+  shift = Shift { ..shift, worker: town.covers[1], listening_at: 1 }
+  shift.advance()
+  expect shift.notebook.outlets[1] == :cover(3)
+  expect shift.latest_finding == if wait < 30 { :outlet(0, :river) } else { :outlet(1, :cover(3)) }
+}
+
 test "all storm long, a worker who only watches gets at most a clue for six beats of rattling" {
   var shift = Shift { ..Shift.new(u32(each(0..3))), worker: each(town.covers[0], town.covers[8]) }
   var beats_rattled = [0; town.cover_count]
@@ -184,6 +199,7 @@ test "all storm long, a worker who only watches gets at most a clue for six beat
     if shift.is_over() {
       expect (earlier.latest_finding is not none) == beats_rattled.any(beats => beats >= 6)
       expect earlier.notebook.flows.all(flow => flow is none)
+      expect not earlier.notebook.outlets.has(Outlet.river)
       expect shift.notebook.flows.all(flow => flow is not none)
       return
     }

@@ -82,6 +82,20 @@ test "Space at a cover listens, and a grate then shows where it drains" {
   expect player.screen().contains("Up to 40 a beat go to 1 → 3 → ?")
 }
 
+test "the news announces the culvert for long enough to read, and the notebook marks it" {
+  var player = Player.new()
+  player.press("a")
+  player.wait(30)
+  expect not player.screen().contains("culvert")
+  player.press(" ")
+  for _ in 0..28 {
+    player.wait(1)
+    expect player.screen().contains("Found: the old culvert, at manhole 1!")
+  }
+
+  expect player.screen().contains("●1  38  culvert b") and player.screen().count("culvert") == 3
+}
+
 fn Player.sees_pipes(edit self) -> Bool { @screen().char_list().any(char => char is '⠁'..='⣿') }
 
 test "known pipes are drawn while m is on, or from the grate that the worker is at" {
@@ -228,7 +242,7 @@ test "the briefing explains the sweep, and all of it fits" {
 }
 
 test "the lines under the town say to let the water down, and then what the crew did" {
-  var player = Player.new()
+  var player = Player.new(41)
   player.press("a ")
 
   for (beat, is_dry, is_swept) in [

@@ -1,5 +1,5 @@
 // The lines under the map, which say what the worker has just done, is standing by and has found.
-import ./network { Outlet }
+import ./network
 import ./notebook { Finding, Notebook }
 import ./shift { Leaves, Outcome, Shift, intake }
 import ./town { CoverId, GrateId }
@@ -58,14 +58,14 @@ fn describe_sound(shift: Shift, cover: CoverId) -> Text {
 // For example, "2 → 4 → ?".
 fn describe_route(notebook: Notebook, first: CoverId) -> Text {
   route = notebook.route_from(first)
-  end = outlet_label(notebook.outlets[route[route.size - 1]])
+  end = outlet_label(notebook, route[route.size - 1])
   "{route.map(town.cover_label).join(" → ")} → {end}"
 }
 
-pub fn outlet_label(outlet: Outlet?) -> Text {
-  match outlet {
+pub fn outlet_label(notebook: Notebook, cover: CoverId) -> Text {
+  match notebook.outlets[cover] {
     none => "?"
-    some(:river) => "river"
+    some(:river) => if network.is_culvert(cover, :river) { "culvert" } else { "river" }
     some(:cover(next)) => town.cover_label(next)
   }
 }
@@ -91,6 +91,8 @@ fn describe_finding(finding: Finding) -> Text {
   match finding {
     :feed(grate, cover) =>
       "Noted: grate {town.grate_label(grate)} feeds manhole {town.cover_label(cover)}."
+    :outlet(cover, _) if finding.is_culvert() =>
+      "Found: the old culvert, at manhole {town.cover_label(cover)}!"
     :outlet(cover, :river) => "Noted: manhole {town.cover_label(cover)} runs out to the river."
     :outlet(cover, :cover(next)) =>
       "Noted: manhole {town.cover_label(cover)} runs to manhole {town.cover_label(next)}."

@@ -4,6 +4,7 @@ test "the news names grates and covers as the map does" {
   expect describe_finding(:feed(15, 8)) == "Noted: grate p feeds manhole 9."
   expect describe_finding(:outlet(0, :cover(2))) == "Noted: manhole 1 runs to manhole 3."
   expect describe_finding(:outlet(7, :river)) == "Noted: manhole 8 runs out to the river."
+  expect describe_finding(:outlet(6, :river)) == "Found: the old culvert, at manhole 7!"
 }
 
 test "a pipe sounds half full or more when it rattles, and full when it bursts" {
