@@ -12,6 +12,10 @@ const max_seep = 3
 // A sandbag raises its tile by this much, which is enough to turn a lane in at a gate.
 const sandbag_height = 5 * town.step_height
 
+// The pump stands on `tile`, with its hose in the manhole `hose`.
+pub data Pump { tile: Tile, hose: CoverId }
+const pump_flow = 30
+
 pub type ByTile = [Units; town.tile_count]
 pub type ByGrate = [Units; town.grate_count]
 pub type ByCover = [Units; town.cover_count]
@@ -27,8 +31,9 @@ pub type Flood {
   pub readonly cellars: ByHouse = [0; town.house_count],
   pub readonly river: Units = 0,
 
-  // What went down each grate in the last beat, and what burst from each manhole.
+  // What went down each grate and the hose in the last beat, and what burst from each manhole.
   pub readonly swallowed: ByGrate = [0; town.grate_count],
+  pub readonly pumped: Units = 0,
   pub readonly spouts: ByCover = [0; town.cover_count],
 }
   // No rain goes missing, and none appears.
@@ -53,35 +58,53 @@ pub spec fn none_drained(earlier: ByHouse, later: ByHouse) -> Bool {
 pub fn Flood.new(network: Network) -> Flood { Flood { network } }
 
 // `intakes` is the most that each grate can swallow in this beat.
-pub fn Flood.advance(edit self, rain: Units, intakes: ByGrate, sandbags: [Tile]) {
+pub fn Flood.advance(
+  edit self,
+  rain: Units,
+  intakes: ByGrate,
+  sandbags: [Tile],
+  pump: Pump? = none,
+) {
   claim @fallen == old @fallen + rain
 
   // The spouts are the only water that comes back up.
-  claim @pipes.sum() + @river == (old @pipes).sum() + old @river + @swallowed.sum() - @spouts.sum()
+  claim @pipes.sum() + @river
+    == (old @pipes).sum() + old @river + @swallowed.sum() + @pumped - @spouts.sum()
   claim @river >= old @river
   claim every grate in 0..town.grate_count { @swallowed[grate] <= intakes[grate] }
 
-  // A pipe's load is what it held, plus what its grates and the pipes above gave it, less what it
-  // passed on. Its manhole spouts exactly the part of that load that it can't hold.
+  // The pump moves the water that the grates have left on its tile, up to 30 units.
+  claim @pumped
+    == if pump is some(running) {
+      runoff = after_runoff(old @streets, old @fallen, rain, sandbags)
+      min(runoff[running.tile] - at_grate(@swallowed, running.tile), 30)
+    } else {
+      0
+    }
+
+  // A pipe's load is what it held, plus what its grates, the hose and the pipes above gave it, less
+  // what it passed on. Its manhole spouts exactly the part of that load that it can't hold.
   claim every cover in 0..town.cover_count {
-    load = load_on(@network, old @pipes, @swallowed, cover)
+    load = load_on(@network, old @pipes, @swallowed, pump, @pumped, cover)
     @spouts[cover] == max(load - @network.pipes[cover].capacity, 0)
       and @pipes[cover] == load - @spouts[cover]
   }
 
   // Once the rain has run off, a tile gains only its own cover's spout, and loses only what its own
-  // grate and its own cellar took.
+  // grate, its own cellar and a pump that stands on it took.
   claim every tile in 0..town.tile_count {
     @streets[tile]
       == after_runoff(old @streets, old @fallen, rain, sandbags)[tile]
         + at_cover(@spouts, tile)
         - at_grate(@swallowed, tile)
+        - at_pump(pump, @pumped, tile)
         - (at_door(@cellars, tile) - at_door(old @cellars, tile))
   }
 
   @streets = after_runoff(@streets, @fallen, rain, sandbags)
   @fallen += rain
   @swallowed = swallow(@network, intakes, edit @streets, edit @pipes)
+  @pumped = run_pump(pump, edit @streets, edit @pipes)
   @river += carry(@network, edit @pipes)
   @spouts = burst(@network, edit @pipes, edit @streets)
   seep(edit @streets, edit @cellars)
@@ -140,8 +163,16 @@ fn Flood.after_dry_beat(self, intakes: ByGrate, sandbags: [Tile]) -> Flood {
 }
 
 // What a pipe is left to hold at the end of a beat that began with `held` in the pipes.
-spec fn load_on(network: Network, held: ByCover, swallowed: ByGrate, cover: CoverId) -> Int {
-  fed = range_list(0, town.cover_count).map(pipe => held[pipe] + fed_to(network, swallowed, pipe))
+spec fn load_on(
+  network: Network,
+  held: ByCover,
+  swallowed: ByGrate,
+  pump: Pump?,
+  pumped: Int,
+  cover: CoverId,
+) -> Int {
+  fed = range_list(0, town.cover_count)
+    .map(pipe => held[pipe] + fed_to(network, swallowed, pipe) + hosed_to(pump, pumped, pipe))
   fed[cover] + passed_to(network, fed, cover, 0) - passed_on(network, fed, cover)
 }
 
@@ -149,6 +180,10 @@ spec fn load_on(network: Network, held: ByCover, swallowed: ByGrate, cover: Cove
 spec fn fed_to(network: Network, swallowed: ByGrate, cover: Int) -> Int {
   range_list(0, town.grate_count)
     .sum(grate => if network.feeds[grate] == cover { swallowed[grate] } else { 0 })
+}
+
+spec fn hosed_to(pump: Pump?, pumped: Int, cover: Int) -> Int {
+  if pump is some(running) and running.hose == cover { pumped } else { 0 }
 }
 
 spec fn passed_on(network: Network, pipes: [Int], cover: CoverId) -> Int {
@@ -171,6 +206,10 @@ spec fn at_cover(amounts: ByCover, tile: Int) -> Int {
 spec fn at_grate(amounts: ByGrate, tile: Int) -> Int {
   range_list(0, town.grate_count)
     .sum(grate => if town.grates[grate].tile == tile { amounts[grate] } else { 0 })
+}
+
+spec fn at_pump(pump: Pump?, pumped: Int, tile: Int) -> Int {
+  if pump is some(running) and running.tile == tile { pumped } else { 0 }
 }
 
 spec fn at_door(amounts: ByHouse, tile: Int) -> Int {
@@ -301,6 +340,15 @@ fn swallow(
   }
 
   swallowed
+}
+
+// Returns what the pump moved. Like a grate, it doesn't care how full the pipe is.
+fn run_pump(pump: Pump?, edit streets: ByTile, edit pipes: ByCover) -> Units {
+  Pump { tile, hose } = pump else return 0
+  amount = min(pump_flow, streets[tile])
+  streets[tile] -= amount
+  pipes[hose] += amount
+  amount
 }
 
 // Returns what reached the river. The lowest pipes go first, so water passes through one in a beat.

@@ -1,4 +1,5 @@
 import random
+import ./network { Pipe, culvert_of, network_of }
 
 fn streets_with(tile: Tile, depth: Units) -> ByTile {
   var streets: ByTile = [0; town.tile_count]
@@ -21,14 +22,14 @@ pub fn flood_over(flood: Flood, network: Network) -> Flood { Flood { ..flood, ne
 const all_clear: ByGrate = [40; town.grate_count]
 const all_choked: ByGrate = [0; town.grate_count]
 
-data Shower { rain: u16, intakes: [u8; town.grate_count], sandbags: List<Tile> }
+data Shower { rain: u16, intakes: [u8; town.grate_count], sandbags: List<Tile>, pump: Pump? }
 
 test "all the rain is somewhere, and only on open ground" (seed: u32, showers: List<Shower>) {
   var flood = flood_for(seed)
   for shower in showers {
     var intakes = all_choked
     for grate, intake in shower.intakes { intakes[grate] = intake }
-    flood.advance(shower.rain, intakes, shower.sandbags)
+    flood.advance(shower.rain, intakes, shower.sandbags, shower.pump)
   }
 
   on_streets = town.open_tiles.sum(tile => flood.streets[tile])
@@ -150,4 +151,59 @@ test "a sandbag on a doorstep keeps that cellar dry while its neighbor floods" {
   for _ in 0..200 { flood.advance(150, all_choked, [town.tile_at(12, 2)]) }
   expect town.doorsteps[1..=2] == [town.tile_at(12, 2), town.tile_at(14, 2)]
   expect flood.cellars[1] == 0 and flood.cellars[2] > 0
+}
+
+const in_chapel_lot = town.tile_at(16, 5)
+
+// The Chapel parking lot is ponded up to the sill of its gate, and all else is dry.
+fn ponded(network: Network) -> Flood {
+  var streets = streets_with(0, 0)
+  for column in 14..20 {
+    for row in 3..7 { streets[town.tile_at(column, row)] = town.step_height }
+  }
+
+  Flood { network, streets, fallen: streets.sum() }
+}
+
+test "the pump fills a small pipe, which rattles after 10 beats and bursts in the 20th" {
+  laid = flood_for(1).network
+  var pipes = copy laid.pipes
+  pipes[3] = Pipe { ..pipes[3], flow: 10, capacity: 380 }
+  var flood = ponded(network_of(pipes, laid.feeds))
+  for beat in 1..=20 {
+    flood.advance(0, all_choked, [], Pump { tile: in_chapel_lot, hose: 3 })
+    expect flood.pumped == 30 and flood.pipes[3] == min(20 * beat, 380)
+    expect flood.spouts[3] == if beat == 20 { 20 } else { 0 }
+    expect flood.strain(3) == match beat {
+      1..=9 => :quiet
+      10..=19 => :rattling
+      else => :bursting
+    }
+  }
+}
+
+test "what's pumped into the culvert reaches the river in the same beat" {
+  var flood = ponded(flood_for(u32(each(0..10))).network)
+  pump = Pump { tile: in_chapel_lot, hose: culvert_of(flood.network) }
+  stored = flood.stored()
+  for beat in 1..=20 {
+    flood.advance(0, all_choked, [], pump)
+    expect flood.stored() == stored - 30 * beat and flood.river == 30 * beat
+    expect flood.pipes.sum() == 0
+  }
+}
+
+test "on a dry doorstep the pump moves nothing, and the wet cellar keeps its water" {
+  var cellars: ByHouse = [0; town.house_count]
+  cellars[0] = 100
+  var flood = Flood { ..flood_for(1), cellars, fallen: 100 }
+  flood.advance(0, all_choked, [], Pump { tile: town.doorsteps[0], hose: 0 })
+  expect flood.pumped == 0 and flood.cellars == cellars and flood.river == 0
+}
+
+test "the pump takes a puddle whole, and no more than 30 of a pond" {
+  (depth, moved) = each((1, 1), (29, 29), (30, 30), (31, 30))
+  var streets = streets_with(in_chapel_lot, depth), pipes: ByCover = [0; town.cover_count]
+  expect run_pump(Pump { tile: in_chapel_lot, hose: 3 }, edit streets, edit pipes) == moved
+  expect streets == streets_with(in_chapel_lot, depth - moved) and pipes[3] == moved
 }
