@@ -6,6 +6,9 @@ pub fn app_over(app: App, network: Network) -> App {
   App { ..app, shift: shift.shift_over(app.shift, network) }
 }
 
+// Storm 1 under way, with the worker somewhere else.
+pub fn app_at(tile: town.Tile) -> App { App { phase: :working, shift: shift.shift_at(tile) } }
+
 test "the first step is taken at once, and a held key adds only one more" {
   var app = App.new(1)
   start = app.shift.worker

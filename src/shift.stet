@@ -1,6 +1,6 @@
 // One storm, from the first drop until the water stops, and what the street worker does in it.
 import random { Rng }
-import ./flood { Flood }
+import ./flood { Flood, Pump }
 import ./network { Network }
 import ./notebook { Finding, Notebook }
 import ./town { CoverId, Direction, GrateId, Tile }
@@ -35,10 +35,13 @@ const beats_per_gust = 20
 
 pub const sandbag_count = 4
 
+// The hose reaches this many tiles from the pump.
+pub const hose_length = 12
+
 // The news of the culvert stays up this long. Its grates are heard in the very next beats.
 const culvert_news_beats = 30
 
-pub type Order = walk(Direction) | rake | pile | sandbag | listen
+pub type Order = walk(Direction) | rake | pile | sandbag | listen | hose(CoverId) | lift_pump
 
 // What came of an order.
 pub type Outcome =
@@ -56,19 +59,32 @@ pub type Outcome =
   | on_ironwork
   | knelt(CoverId)
   | no_cover
+  | set_pump(CoverId)
+  | moved_hose(CoverId)
+  | lifted_pump
+  | refused(PumpRefusal)
+
+pub type PumpRefusal =
+  | on_ironwork
+  | too_far(CoverId, tiles: Int)
+  | hose_already_in(CoverId)
+  | out_of_reach
+  | on_barrow
 
 fn beats_taken(outcome: Outcome) -> Size {
   match outcome {
     :walked => 1
     :waded | :raked(_) | :piled(_) => 2
-    :laid_sandbag | :lifted_sandbag | :knelt(_) => 3
+    :laid_sandbag | :lifted_sandbag | :knelt(_) | :lifted_pump => 3
+    :set_pump(_) | :moved_hose(_) => 6
     :blocked
       | :already_clear(_)
       | :already_choked(_)
       | :no_grate
       | :no_sandbag
       | :on_ironwork
-      | :no_cover => 0
+      | :no_cover
+      | :refused(_) => 0
   }
 }
 
@@ -80,6 +96,8 @@ pub type Shift {
   pub readonly worker: Tile = town.tile_at(10, 2),
   pub readonly barrow: Size = sandbag_count,  // the sandbags that the worker has to hand
   pub readonly sandbags: List<Tile> = [],     // where the others lie
+  pub readonly pump: Pump? = none,            // which is none while it's on the barrow
+  pub readonly total_pumped: flood.Units = 0,
   pub readonly notebook: Notebook = Notebook.new(),
   pub readonly latest_finding: Finding? = none,
   pub readonly listening_at: CoverId? = none,     // which lasts until any other order
@@ -103,6 +121,17 @@ pub type Shift {
   claim if @beat >= 1700 {
     (every armfuls in @leaves { armfuls == 0 }) and @sandbags.is_empty() and @listening_at is none
   }
+
+  // The pump is then on the barrow too.
+  claim if @beat >= 1700 { @pump is none }
+
+  // The pump never stands on a grate or a cover, and its hose is never stretched past 12 tiles.
+  claim if @pump is some(pump) {
+    not is_ironwork(pump.tile) and town.distance(pump.tile, town.covers[pump.hose]) <= 12
+  }
+
+  // Only a beat adds to what's been pumped.
+  claim every method except [advance] { @total_pumped == old @total_pumped }
 
   // The cellars are measured at the sweep, and at no other time.
   claim if @beat == 1700 { @damage_at_sweep == @flood.cellars.sum() }
@@ -134,6 +163,7 @@ pub type Shift {
 
 pub fn Shift.new(seed: Seed) -> Shift {
   claim result.beat == 0 and result.notebook.is_blank() and result.listening_at is none
+  claim result.pump is none and result.total_pumped == 0
 
   var rng = random.new(seed)
   network = Network.new(edit rng)
@@ -152,6 +182,13 @@ pub fn Shift.is_over(self) -> Bool { @has_settled }
 pub fn Shift.advance(edit self) {
   claim if (old self).is_over() { identical(self, old self) } else { @beat == old @beat + 1 }
   claim @worker == old @worker and (@is_swept() or @listening_at == old @listening_at)
+
+  // The pump stays as it was left until the sweep, and the total counts each beat's work once.
+  claim @is_swept() or @pump == old @pump
+  claim if not (old self).is_over() {
+    @total_pumped == old @total_pumped + @flood.pumped
+      and @flood.pumped <= if old @pump is none { 0 } else { 30 }
+  }
 
   // The storm ends with the first beat after the sweep that leaves the water as it found it.
   claim @is_over() == (old @beat >= 1700 and flood.is_same_water(old @flood, @flood))
@@ -176,7 +213,8 @@ pub fn Shift.advance(edit self) {
       if @leaves[grate] < max_leaves { @leaves[grate] += 1 }
     }
 
-    @flood.advance(weather.rainfall(@beat), intakes(@leaves), @sandbags)
+    @flood.advance(weather.rainfall(@beat), intakes(@leaves), @sandbags, @pump)
+    @total_pumped += @flood.pumped
   }
 
   @beat += 1
@@ -197,6 +235,7 @@ pub fn Shift.advance(edit self) {
     @leaves = [0; town.grate_count]
     @barrow += @sandbags.size
     @sandbags.clear()
+    @pump = none
     @listening_at = none
     @damage_at_sweep = @flood.cellars.sum()
   }
@@ -221,6 +260,7 @@ pub fn Shift.obey(edit self, order: Order) -> Outcome {
   claim if @worker == old @worker
       and @leaves == old @leaves
       and @barrow == old @barrow
+      and @pump == old @pump
       and @listening_at == old @listening_at {
     @is_ready()
   }
@@ -229,6 +269,21 @@ pub fn Shift.obey(edit self, order: Order) -> Outcome {
   claim if order == :sandbag and town.doorsteps.has(old @worker) and old @barrow > 0 {
     result is :laid_sandbag | :lifted_sandbag
   }
+
+  // Only its own orders touch the pump. It's set down underfoot, and then stays on that tile until
+  // it's lifted. Neither it nor its hose can be moved from more than a step away.
+  claim match result {
+    :set_pump(cover) => order == :hose(cover)
+      and old @pump is none
+      and @pump == Pump { tile: @worker, hose: cover }
+    :moved_hose(cover) => order == :hose(cover)
+      and old @pump is some(pump)
+      and @pump == Pump { ..pump, hose: cover }
+    :lifted_pump => order == :lift_pump and @pump is none
+    else => @pump == old @pump
+  }
+
+  claim if old @pump is some(pump) and town.distance(@worker, pump.tile) > 1 { @pump == pump }
 
   // The worker needn't kneel again to go on listening.
   if order == :listen and @listening_at is some(cover) { return :knelt(cover) }
@@ -240,6 +295,8 @@ pub fn Shift.obey(edit self, order: Order) -> Outcome {
     :pile => @pile()
     :sandbag => @move_sandbag()
     :listen => @listen()
+    :hose(cover) => @put_hose_in(cover)
+    :lift_pump => @lift_pump()
   }
 
   @busy_until = @beat + beats_taken(outcome)
@@ -310,14 +367,41 @@ fn Shift.move_sandbag(edit self) -> Outcome {
     return :lifted_sandbag
   }
 
-  if town.covers.has(@worker) or town.grates.any(grate => grate.tile == @worker) {
-    return :on_ironwork
-  }
-
+  if is_ironwork(@worker) { return :on_ironwork }
   if @barrow == 0 { return :no_sandbag }
   @barrow -= 1
   @sandbags.push(@worker)
   :laid_sandbag
+}
+
+fn is_ironwork(tile: Tile) -> Bool {
+  town.covers.has(tile) or town.grates.any(grate => grate.tile == tile)
+}
+
+// Sets the pump down underfoot, or moves only the hose if it's out already.
+fn Shift.put_hose_in(edit self, cover: CoverId) -> Outcome {
+  proved require not @is_swept()
+
+  if @pump is some(pump) {
+    if not @can_reach(pump.tile) { return :refused(:out_of_reach) }
+    if pump.hose == cover { return :refused(:hose_already_in(cover)) }
+  } else if is_ironwork(@worker) {
+    return :refused(:on_ironwork)
+  }
+
+  tile = @pump?.tile else @worker
+  tiles = town.distance(tile, town.covers[cover])
+  if tiles > hose_length { return :refused(:too_far(cover, tiles)) }
+  was_out = @pump is not none
+  @pump = Pump { tile, hose: cover }
+  if was_out { :moved_hose(cover) } else { :set_pump(cover) }
+}
+
+fn Shift.lift_pump(edit self) -> Outcome {
+  pump = @pump else return :refused(:on_barrow)
+  if not @can_reach(pump.tile) { return :refused(:out_of_reach) }
+  @pump = none
+  :lifted_pump
 }
 
 fn Shift.listen(edit self) -> Outcome {

@@ -2,7 +2,7 @@ import ./network { Outlet }
 
 const ridge_dip = 1
 
-fn shift_at(tile: Tile) -> Shift { Shift { ..Shift.new(1), worker: tile } }
+pub fn shift_at(tile: Tile) -> Shift { Shift { ..Shift.new(1), worker: tile } }
 
 // The same moment of a storm, over other pipes.
 pub fn shift_over(shift: Shift, network: Network) -> Shift {
@@ -225,7 +225,7 @@ test "no tile is within reach of both a grate and a cover" {
   }
 }
 
-// A grate is choked or cleared, or a sandbag laid or lifted, at any place and time in the shift.
+// Any order is given, at any place and time in the shift.
 data Meddling { wait: u8, place: u8, order: Order }
 
 test "however a storm is played, it ends, and no more water would move" (
@@ -245,4 +245,92 @@ test "however a storm is played, it ends, and no more water would move" (
   for _ in 0..10_000 { shift.advance() }
   expect shift.is_over()
   expect stays_put(shift) and shift.flood.pipes.sum() == 0
+}
+
+const above_grate_e = town.tile_at(16, 5)
+
+// Returns what came of the order, and the beats that it took.
+fn Shift.timed(edit self, order: Order) -> (Outcome, Int) {
+  start = @beat
+  outcome = @finish(order)
+  (outcome, @beat - start)
+}
+
+test "the pump is set down, has its hose moved and is lifted, each only within reach" {
+  var shift = shift_at(above_grate_e)
+  site = above_grate_e - 1
+  expect shift.timed(:hose(2)) == (:refused(:too_far(2, 13)), 0) and shift.pump is none
+  _ = shift.finish(:walk(:left))
+  expect shift.timed(:hose(2)) == (:set_pump(2), 6) and shift.pump == Pump { tile: site, hose: 2 }
+
+  expect shift.timed(:hose(2)) == (:refused(:hose_already_in(2)), 0)
+  expect shift.timed(:hose(6)) == (:refused(:too_far(6, 18)), 0)
+  _ = shift.finish(:walk(:right))
+  expect shift.timed(:hose(3)) == (:moved_hose(3), 6) and shift.pump == Pump { tile: site, hose: 3 }
+  _ = shift.finish(:walk(:right))
+  for order in [Order.hose(1), :lift_pump] {
+    expect shift.timed(order) == (:refused(:out_of_reach), 0)
+  }
+
+  _ = shift.finish(:walk(:left))
+  expect shift.timed(:lift_pump) == (:lifted_pump, 3) and shift.pump is none
+  expect shift.timed(:lift_pump) == (:refused(:on_barrow), 0)
+}
+
+test "the hose is measured from the pump, and not from the worker" {
+  (site, step, outcome) = each(
+    (above_grate_e - 1, Direction.right, Outcome.moved_hose(2)),
+    (above_grate_e, Direction.left, Outcome.refused(:too_far(2, 13))),
+  )
+
+  var shift = shift_at(site)
+  for order in [Order.hose(3), :walk(step)] { _ = shift.finish(order) }
+  expect shift.obey(:hose(2)) == outcome
+}
+
+test "the pump can't stand on a grate or a cover, but its hose can be moved from one" {
+  (tile, cover) = each((town.grates[ridge_dip].tile, 1), (town.covers[0], 0))
+  var shift = shift_at(tile)
+  expect shift.timed(:hose(cover)) == (:refused(:on_ironwork), 0) and shift.pump is none
+  for order in [Order.walk(:right), :hose(1 - cover), :walk(:left)] { _ = shift.finish(order) }
+  expect shift.obey(:hose(cover)) == :moved_hose(cover)
+}
+
+test "the pump can't be reached over a park's wall" {
+  var shift = shift_at(town.tile_at(3, 6))
+  expect shift.finish(:hose(2)) == :set_pump(2)
+  shift.worker = town.tile_at(3, 7)
+  expect shift.obey(each(Order.hose(0), :lift_pump)) == :refused(:out_of_reach)
+}
+
+test "the pump and a sandbag share a doorstep, and each is lifted by its own order alone" {
+  var shift = shift_at(town.doorsteps[1])
+  for order in each([Order.sandbag, :hose(0)], [:hose(0), :sandbag]) { _ = shift.finish(order) }
+  expect shift.pump?.tile == shift.worker and shift.sandbags == [shift.worker]
+  lift = each(Order.sandbag, :lift_pump)
+  _ = shift.finish(lift)
+  expect (shift.pump is none) == (lift == :lift_pump)
+  expect shift.sandbags.is_empty() == (lift == :sandbag)
+}
+
+test "a pump order ends any listening, even if it's refused" {
+  var shift = shift_at(town.covers[0] + 1)
+  _ = shift.finish(:listen)
+  _ = shift.obey(each(Order.hose(0), :hose(8), :lift_pump))
+  expect shift.listening_at is none
+}
+
+test "a pump that's left alone drains its tile into its hose's pipe, and reveals nothing" {
+  var pumping = shift_under(shift_at(town.doorsteps[1]), max_leaves)
+  var idle = copy pumping
+  _ = pumping.finish(:hose(0))
+  expect pumping.finish(:walk(:left)) == :walked and pumping.finish(:walk(:right)) == :walked
+  pumping.worker = town.covers[8]
+  while pumping.beat < 500 { pumping.advance() }
+  while idle.beat < 500 { idle.advance() }
+
+  // Manhole 1 has the culvert, and every grate is choked.
+  expect pumping.total_pumped > 1000 and pumping.flood.river == pumping.total_pumped
+  expect pumping.flood.cellars[1] == 0 and idle.flood.cellars[1] > 0
+  expect pumping.notebook == Notebook.new()
 }

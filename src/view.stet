@@ -91,6 +91,11 @@ fn handle_work(edit app: App) {
   if is_typed(' ') { app.give(:rake) }
   if is_typed('l') { app.give(:pile) }
   if is_typed('b') { app.give(:sandbag) }
+  for cover in 0..town.cover_count {
+    if is_typed(Char(u8('1' + cover))) { app.give(:hose(cover)) }
+  }
+
+  if is_typed('0') { app.give(:lift_pump) }
   if is_typed('f') { app.hurry() }
   if is_typed('p') { app.pause() }
 }

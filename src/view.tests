@@ -1,4 +1,4 @@
-import ./app { app_over }
+import ./app { app_at, app_over }
 import ./network { network_of }
 
 type Player { app: App, session: ui.Session }
@@ -68,6 +68,38 @@ test "b lays a sandbag, and lifts it again" {
   expect player.screen().contains("()@")
   player.press("b")
   expect not player.screen().contains("()@") and player.screen().contains("Sandbags       ()()()()")
+}
+
+test "each number puts the hose in its own manhole, and 0 lifts the pump" {
+  cover = each(0..town.cover_count)
+  var player = Player { app: app_at(town.covers[cover] + 1), session: ui.Session.new((80, 24)) }
+  player.press("{cover + 1}")
+  expect player.app.shift.pump?.hose == cover
+  expect player.screen().contains("You set the pump down, with its hose in manhole {cover + 1}.")
+
+  // This waits its turn.
+  player.press("0")
+  expect player.app.shift.pump is not none
+  player.wait(2)
+  expect player.app.shift.pump is none and player.screen().contains("pump back onto your barrow")
+}
+
+test "a pump key that's refused says why" {
+  (keys, reason) = each(
+    ("7", "Manhole 7 is 26 tiles from the pump, and the hose only reaches 12."),
+    ("aa1", "The pump won't stand on a grate or a cover."),
+    ("11", "The hose is in manhole 1 already."),
+    ("1dd2", "The pump is out of reach."),
+    ("0", "The pump is on your barrow already."),
+  )
+
+  var player = Player.new()
+  for key in keys.chars {
+    player.press("{key}")
+    player.wait(4)
+  }
+
+  expect player.screen().contains(reason)
 }
 
 test "Space at a cover listens, and a grate then shows where it drains" {
@@ -173,11 +205,11 @@ test "the storm waits during the briefing and a pause, and no order gets through
   var player = Player.new()
   (key, shown) = each(("?", "EVERY GRATE YOU CLEAR"), ("p", "PAUSED"), ("q", "PAUSED"))
   player.press(key)
-  player.press("dbf")
+  player.press("dbf1")
   expect player.screen().contains(shown) and not player.session.has_quit()
   expect player.app.shift.beat == 0 and player.app.shift.sandbags.is_empty()
   player.press("\r")
-  expect player.app.shift.beat == 2
+  expect player.app.shift.beat == 2 and player.app.shift.pump is none
 }
 
 test "a second q quits" {
@@ -328,7 +360,9 @@ test "the sweep takes up the sandbags and ends the listening, and the worker's k
   expect text.contains("Sandbags       ()()()()") and text.count("()") == 4
   expect player.app.shift.listening_at is none and not text.contains("You listen")
 
-  for key in [" ", "l", "b", "w", "a", "s", "d", "\x1b[A", "\x1b[B", "\x1b[C", "\x1b[D"] {
+  for key in [
+    " ", "l", "b", "0", "1", "3", "w", "a", "s", "d", "\x1b[A", "\x1b[B", "\x1b[C", "\x1b[D",
+  ] {
     player.session.send_keys(key)
     expect player.screen() == text
   }
@@ -378,7 +412,7 @@ test "any keys can be pressed at any point in a storm" (
   var player = Player.new(seed)
   player.wait(0)
   for _ in 0..hurries % 720 { player.app.hurry() }
-  keys = "wasdwasd  lbmfp?\rrn"
+  keys = "wasdwasd  lbmfp?\rrn0123"
   for choice in choices.first_items(40) { player.press("{Char(keys[choice % keys.size])}") }
   expect not player.session.has_quit()
 }

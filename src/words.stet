@@ -1,7 +1,7 @@
 // The lines under the map, which say what the worker has just done, is standing by and has found.
 import ./network
 import ./notebook { Finding, Notebook }
-import ./shift { Leaves, Outcome, Shift, intake }
+import ./shift { Leaves, Outcome, PumpRefusal, Shift, hose_length, intake }
 import ./town { CoverId, GrateId }
 import ./weather
 
@@ -20,6 +20,20 @@ pub fn status(shift: Shift, outcome: Outcome) -> Text {
     :lifted_sandbag => "You heave the sandbag back onto your barrow."
     :no_sandbag => "Your barrow is empty. Fetch a sandbag that you laid earlier."
     :on_ironwork => "A sandbag won't sit on a grate or a cover."
+    :set_pump(cover) => "You set the pump down, with its hose in manhole {town.cover_label(cover)}. Press 0 to lift it."
+    :moved_hose(cover) => "You move the hose to manhole {town.cover_label(cover)}."
+    :lifted_pump => "You heave the pump back onto your barrow."
+    :refused(refusal) => explain(refusal)
+  }
+}
+
+fn explain(refusal: PumpRefusal) -> Text {
+  match refusal {
+    :on_ironwork => "The pump won't stand on a grate or a cover."
+    :too_far(cover, tiles) => "Manhole {town.cover_label(cover)} is {tiles} tiles from the pump, and the hose only reaches {hose_length}."
+    :hose_already_in(cover) => "The hose is in manhole {town.cover_label(cover)} already."
+    :out_of_reach => "The pump is out of reach. Go back to where you set it down."
+    :on_barrow => "The pump is on your barrow already. A manhole's number sets it down."
   }
 }
 
