@@ -23,6 +23,7 @@ Rules 1 to 6, 9 and 10 hold through the dry spell and the sweep as well.
 - Each of manholes 1 to 7 has the culvert about equally often. It's fed, fills, rattles and bursts like any pipe.
 - A pipe is sized for the streets that drain through it, so those above the culvert count for no pipe below it. The culvert carries 30 units a beat more than a fair pipe would there.
 - Only listening at its cover, or the storm's end, reveals the culvert or a pipe's flow. A rattle never does.
+- While the pump is out, a line on the river says what it moved in the last beat, and into which manhole.
 - The news of the culvert stays up for at least 30 beats. What else is found in that time goes only into the notebook.
 - The rain stops at beat 1,300, and the shift lasts 1,700 beats. Leaves fall throughout it, and none falls afterward.
 - The sweep comes straight after the 1,700th beat. It also ends any listening and drops the orders that are waiting.

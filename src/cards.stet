@@ -71,7 +71,7 @@ pub fn draw_briefing(edit frame: Frame) {
 }
 
 pub fn draw_report(report: Report) -> Frame {
-  var frame = palette.blank_frame(50, 11)
+  var frame = palette.blank_frame(50, 12)
   rule = "─".repeat(frame.columns - 2)
   frame.put(0, 0, "╭{rule}╮", ink(palette.faint))
   frame.put(0, frame.rows - 1, "╰{rule}╯", ink(palette.faint))
@@ -90,6 +90,7 @@ pub fn draw_report(report: Report) -> Frame {
   for row, (name, worked, idle) in [
     ("Water in cellars", report.damage, report.idle_damage),
     ("  after the sweep", report.late_damage, report.idle_late_damage),
+    ("Pumped", report.pumped, 0),
   ] {
     line = table_row(name, worked.with_commas(), idle.with_commas())
     frame.put(3, 7 + row, line, ink(palette.stream))

@@ -9,6 +9,7 @@ test "the report's card shows the stars earned, and each figure in its own colum
     dry_cellars: 14,
     damage: 1200,
     late_damage: 1100,
+    pumped: 21_345,
     idle_dry_cellars: 3,
     idle_damage: 6500,
     idle_late_damage: 182,
@@ -19,6 +20,7 @@ test "the report's card shows the stars earned, and each figure in its own colum
   expect card_has(report, "Dry cellars 14 of 17 3 of 17")
   expect card_has(report, "Water in cellars 1,200 6,500")
   expect card_has(report, "after the sweep 1,100 182")
+  expect card_has(report, "Pumped 21,345 0")
 }
 
 test "every verdict fits on the card" {
@@ -27,6 +29,7 @@ test "every verdict fits on the card" {
     dry_cellars: 0,
     damage,
     late_damage: 0,
+    pumped: 0,
     idle_dry_cellars: 0,
     idle_damage: 5000,
     idle_late_damage: 0,

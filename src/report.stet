@@ -7,6 +7,7 @@ pub data Report {
   dry_cellars: Size,
   damage: Units,
   late_damage: Units,
+  pumped: Units,
   idle_dry_cellars: Size,
   idle_damage: Units,
   idle_late_damage: Units,
@@ -19,6 +20,7 @@ pub fn Report.new(worked: Shift) -> Report {
   claim result.damage == worked.flood.cellars.sum()
   claim result.dry_cellars == worked.flood.cellars.count(units => units == 0)
   claim result.late_damage == result.damage - worked.damage_at_sweep
+  claim result.pumped == worked.total_pumped
 
   var idle = Shift.new(worked.seed)
   while not idle.is_over() { idle.advance() }
@@ -26,6 +28,7 @@ pub fn Report.new(worked: Shift) -> Report {
     dry_cellars: worked.flood.dry_cellars(),
     damage: worked.flood.cellars.sum(),
     late_damage: worked.flood.cellars.sum() - worked.damage_at_sweep,
+    pumped: worked.total_pumped,
     idle_dry_cellars: idle.flood.dry_cellars(),
     idle_damage: idle.flood.cellars.sum(),
     idle_late_damage: idle.flood.cellars.sum() - idle.damage_at_sweep,

@@ -3,6 +3,7 @@ fn verdict_for(damage: Units, idle_damage: Units) -> Verdict {
     dry_cellars: 0,
     damage,
     late_damage: 0,
+    pumped: 0,
     idle_dry_cellars: 0,
     idle_damage,
     idle_late_damage: 0,

@@ -11,6 +11,7 @@ pub const columns = town.width * 2
 pub const rows = town.height
 
 pub const sandbag = "()"
+pub const pump_style = ink(palette.night, palette.foam, bold: true)
 
 // Standing at a grate shows its known route, even when the other pipes aren't shown.
 pub fn draw(shift: Shift, signs: flood.Signs, shows_pipes: Bool) -> Frame {
@@ -30,6 +31,7 @@ pub fn draw(shift: Shift, signs: flood.Signs, shows_pipes: Bool) -> Frame {
     put(edit frame, tile, sandbag, ink(palette.mulch, palette.sand))
   }
 
+  if shift.pump is some(pump) { draw_pump(edit frame, shift, pump) }
   put(edit frame, shift.worker, "@", ink(palette.night, palette.vest, bold: true))
   frame
 }
@@ -172,6 +174,17 @@ fn draw_cover(edit frame: Frame, shift: Shift, cover: town.CoverId, strain: floo
     style = ink(palette.foam, palette.garden, bold: true)
     frame.put(town.column_of(tile) * 2 - 1, town.row_of(tile) - 1, spray, style)
   }
+}
+
+// The pump bears the number of its hose's manhole, and is ringed if it stands on a sandbag. What it
+// moves is written on the river, where there's room.
+fn draw_pump(edit frame: Frame, shift: Shift, pump: flood.Pump) {
+  manhole = town.cover_label(pump.hose)
+  mark = if shift.sandbags.has(pump.tile) { "℗" } else { "P" }
+  put(edit frame, pump.tile, "{mark}{manhole}", pump_style)
+
+  moved = "{shift.flood.pumped}".pad_start(2)
+  frame.put(0, rows - 1, " Pumping {moved} a beat into manhole {manhole} ", pump_style)
 }
 
 pub fn cover_mark(strain: flood.Strain, beat: Size) -> Str {

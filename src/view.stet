@@ -156,11 +156,13 @@ pub spec fn look_alike(one: Shift, other: Shift) -> Bool {
     and one.worker == other.worker
     and one.barrow == other.barrow
     and one.sandbags == other.sandbags
+    and one.pump == other.pump
     and one.notebook == other.notebook
     and one.latest_finding == other.latest_finding
     and one.flood.fallen == other.flood.fallen
     and one.flood.streets == other.flood.streets
     and one.flood.cellars == other.flood.cellars
+    and one.flood.pumped == other.flood.pumped
     and one.flood.river == other.flood.river
     and every cover in 0..town.cover_count { one.flood.strain(cover) == other.flood.strain(cover) }
 }

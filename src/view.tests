@@ -84,6 +84,28 @@ test "each number puts the hose in its own manhole, and 0 lifts the pump" {
   expect player.app.shift.pump is none and player.screen().contains("pump back onto your barrow")
 }
 
+test "the town shows the pump and its hose, on a sandbag too, and what it moves from anywhere" {
+  (keys, mark) = each(("1", "P1"), ("2", "P2"), ("b1", "℗1"))
+  var player = Player.new()
+  player.press("dd")
+  expect not player.screen().contains("Pumping")
+  player.press(keys + "d")
+  player.wait(9)
+  expect player.screen().lines()[2].contains("{mark}@")
+
+  player.press("a".repeat(13))
+  var figures = Set<Int>()
+  for _ in 0..100 {
+    player.app.hurry()
+    moved = player.app.shift.flood.pumped
+    _ = figures.add(moved)
+    expect player.screen().contains("{moved} a beat into manhole {keys.last_bytes(1)}")
+  }
+
+  // A sandbag raises its tile, so water hardly gets to a pump that stands on one.
+  expect (figures.size > 1) == not keys.contains("b")
+}
+
 test "a pump key that's refused says why" {
   (keys, reason) = each(
     ("7", "Manhole 7 is 26 tiles from the pump, and the hose only reaches 12."),
@@ -183,8 +205,9 @@ test "all through a storm, the screen is the same whatever hasn't been found" {
   var player = Player.new(seed)
   player.press("a")
 
-  // The worker listens at cover 1, rakes grate b, and turns the map on or off, over and over.
-  keys = " ddd aaam"
+  // The worker listens at cover 1, rakes grate b, pumps, and turns the map on or off, over and
+  // over.
+  keys = " ddd 2aa0am"
   var notebook = player.app.shift.notebook
   for turn in 0..1000 {
     for _ in 0..2 { player.app.hurry() }
@@ -369,6 +392,40 @@ test "the sweep takes up the sandbags and ends the listening, and the worker's k
 
   player.wait(2)
   expect player.app.shift.worker == town.covers[0] and player.app.shift.barrow == 4
+}
+
+test "a pump that's left out runs until the sweep, and the report has all that it moved" {
+  var player = Player.new()
+  player.press("dd")
+  player.skip_to(1690)
+  player.session.send_keys("1")
+  player.wait(0)
+
+  // The hose is moved in the shift's last 6 beats, so the order to lift the pump is left waiting.
+  var moved = 0
+  while not player.app.shift.is_over() {
+    if player.app.shift.beat == 1696 {
+      player.session.send_keys("20")
+      expect player.screen().contains("@2")
+    }
+
+    player.app.tick()
+    expect player.app.shift.flood.pumped == if player.app.shift.beat <= 1700 { 30 } else { 0 }
+    moved += player.app.shift.flood.pumped
+    if player.app.shift.beat == 1700 {
+      text = player.screen()
+      expect not text.contains("@2") and not text.contains("Pumping")
+      player.session.send_keys("0123456789")
+      expect player.screen() == text and player.app.shift.pump is none
+    }
+  }
+
+  expect moved == 300 and player.screen().contains("Pumped                       300")
+  expect player.screen().contains("●1  38  culvert")
+  network = player.app.shift.flood.network
+  player.session.send_keys("r")
+  expect not player.screen().contains("culvert") and player.app.shift.flood.network == network
+  expect player.app.shift.pump is none and player.app.shift.total_pumped == 0
 }
 
 fn player_after_storm(seed: u32) -> Player {
