@@ -1,7 +1,9 @@
 // Plays whole storms in several ways, to check that the game rewards the play that it's about. The
 // players give ordinary orders, and dawdle between jobs as a person would.
+import random
+import ./network
 import ./shift { Leaves, Order, Shift, stays_put }
-import ./town { Direction, GrateId, Tile }
+import ./town { CoverId, Direction, GrateId, Tile }
 import ./weather
 
 type Habit =
@@ -14,6 +16,9 @@ type Habit =
   | peek_at_flows    // Stores, and suits each grate's leaves to the hidden pipes below it.
   | hoard            // Stores, and lets the slopes trickle, but keeps the basins choked to the end.
   | let_down         // Trickles, and opens the basins further once the last cloudburst has passed.
+
+// How the player picks a manhole for the pump's hose.
+type Pumping = not_at_all | into(CoverId) | into_culvert
 
 const beats_to_think = 5
 const last_cloudburst_ends = 1210
@@ -109,12 +114,49 @@ fn tend(edit shift: Shift, habit: Habit, grate: GrateId) {
   }
 }
 
-fn play(habit: Habit, seed: u32) -> Shift {
+// Listens at covers 5, 6, 7, 4, 2, 1 and 3, until the notebook has the culvert.
+fn find_culvert(edit shift: Shift) -> CoverId {
+  for cover in [4, 5, 6, 3, 1, 0, 2] {
+    walk_to(edit shift, town.covers[cover])
+    carry_out(edit shift, :listen)
+    if shift.notebook.outlets[cover] is some(outlet) and network.is_culvert(cover, outlet) {
+      return cover
+    }
+  }
+
+  panic("the culvert wasn't heard")
+}
+
+// The pump stands one tile above grate d, e, m or i.
+table grate_to_pump_from(cover: CoverId) -> GrateId {
+  0           => 3
+  1 or 3 or 5 => 4
+  2 or 4      => 12
+  6           => 8
+  else        => panic("the culvert is never there")
+}
+
+fn set_pump(edit shift: Shift, cover: CoverId) {
+  walk_to(edit shift, town.grates[grate_to_pump_from(cover)].tile - town.width)
+  carry_out(edit shift, :hose(cover))
+  expect shift.pump?.hose == cover
+}
+
+fn play(habit: Habit, seed: u32, pumping: Pumping = :not_at_all) -> Shift {
   var shift = Shift.new(seed)
   if habit is not :stay_in_bed | :rake_everything | :rake_dips {
     for (column, row) in dams {
       walk_to(edit shift, town.tile_at(column, row))
       carry_out(edit shift, :sandbag)
+    }
+  }
+
+  match pumping {
+    :not_at_all => {}
+    :into(cover) => set_pump(edit shift, cover)
+    :into_culvert => {
+      culvert = find_culvert(edit shift)
+      set_pump(edit shift, culvert)
     }
   }
 
@@ -133,7 +175,6 @@ fn mean_damage(habit: Habit, storms: Size) -> Int {
   List.filled_by(storms, seed => damage(habit, seed)).sum() / storms
 }
 
-// This doesn't show that knowing the pipes pays, since the best habit never looks at one.
 test "over many storms, each better habit lets less into the cellars" {
   set_time_limit(120s)
   means = Habit.all.map(habit => mean_damage(habit, 16))
@@ -166,6 +207,22 @@ test "on average, letting down lets in at most half as much as raking, and two t
   // These figures are rough, since they depend on the order of the jobs.
   for (mean, about) in [(let_down, 1400), (hoarded, 2700), (raked, 3000)] {
     expect (mean - about).abs() <= about / 20
+  }
+}
+
+test "on average, finding the culvert lets in at most 3/4 as much as guessing, and 2/3 of not pumping" {
+  set_time_limit(120s)
+  var rng = random.new(0), found = 0, guessed = 0
+  for seed in 0..100 {
+    found += play(:let_down, u32(seed), :into_culvert).flood.cellars.sum()
+    guessed += play(:let_down, u32(seed), :into(rng.below(7))).flood.cellars.sum()
+  }
+
+  unpumped = 100 * mean_damage(:let_down, 100)
+  expect 4 * found <= 3 * guessed and 3 * found <= 2 * unpumped
+
+  for (total, about) in [(found, 670), (guessed, 1140), (unpumped, 1350)] {
+    expect (total / 100 - about).abs() <= about / 6
   }
 }
 
