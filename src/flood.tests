@@ -1,3 +1,4 @@
+import arrays
 import random
 import ./network { Pipe, culvert_of, network_of }
 
@@ -18,6 +19,12 @@ fn flood_for(seed: u32) -> Flood {
 
 // The same water in other pipes, which have to hold as much.
 pub fn flood_over(flood: Flood, network: Network) -> Flood { Flood { ..flood, network } }
+
+// The same water, with this much more in every cellar.
+pub fn flood_soaked(flood: Flood, units: Units) -> Flood {
+  cellars = arrays.map(flood.cellars, held => Units(held + units))
+  Flood { ..flood, cellars, fallen: flood.fallen + units * town.house_count }
+}
 
 const all_clear: ByGrate = [40; town.grate_count]
 const all_choked: ByGrate = [0; town.grate_count]

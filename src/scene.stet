@@ -17,16 +17,18 @@ pub const pump_style = ink(palette.night, palette.foam, bold: true)
 pub fn draw(shift: Shift, signs: flood.Signs, shows_pipes: Bool) -> Frame {
   var frame = Frame.new((columns, rows))
   for tile in 0..town.tile_count { draw_tile(edit frame, shift, tile) }
-  draw_street_names(edit frame)
-  for house in 0..town.house_count { draw_house(edit frame, shift, house) }
   if shows_pipes {
     pipe_map.draw_all(edit frame, shift.notebook)
   } else if shift.grate_in_reach() is some(grate) {
     pipe_map.draw_route(edit frame, shift.notebook, grate)
   }
 
+  // The pipes pass under the names and the houses, and not even a cover's spray hides a cellar.
+  draw_street_names(edit frame)
+  for house in 0..town.house_count { draw_house(edit frame, shift, house) }
   for grate in 0..town.grate_count { draw_grate(edit frame, shift, grate) }
   for cover, strain in signs.strains { draw_cover(edit frame, shift, cover, strain) }
+  for house in 0..town.house_count { draw_cellar(edit frame, shift, house) }
   for tile in shift.sandbags {
     put(edit frame, tile, sandbag, ink(palette.mulch, palette.sand))
   }
@@ -134,14 +136,19 @@ fn draw_street_names(edit frame: Frame) {
   }
 }
 
-// A wet cellar shows as a gauge in place of the door, and the roof flashes while water gets in.
+// The roof flashes while water gets in.
 fn draw_house(edit frame: Frame, shift: Shift, house: Size) {
   doorstep = town.doorsteps[house]
-  cellar = shift.flood.cellars[house]
   is_flooding = shift.flood.streets[doorstep] > flood.sill_height
   roof = if is_flooding and shift.beat % 4 < 2 { palette.alarm } else { palette.roof }
   put(edit frame, doorstep - 2 * town.width, "▟██▙", ink(roof, palette.garden))
   put(edit frame, doorstep - town.width, "▐∩□▌", ink(palette.plaster, palette.garden))
+}
+
+// A wet cellar shows as a gauge in place of the door.
+fn draw_cellar(edit frame: Frame, shift: Shift, house: Size) {
+  doorstep = town.doorsteps[house]
+  cellar = shift.flood.cellars[house]
   if cellar > 0 {
     gauge = palette.bar(cellar, flood.cellar_capacity).repeat(2)
     column = town.column_of(doorstep) * 2 + 1

@@ -1,3 +1,29 @@
+import ./shift { shift_knowing_all, shift_soaked }
+
+fn text_at(frame: Frame, column: Int, row: Int, size: Size) -> Text {
+  frame.text().lines()[row].char_list()[column..column + size].map(char => "{char}").join("")
+}
+
+test "the pipe map leaves every house and street name as it was" {
+  shift = shift_knowing_all(Shift.new(u32(each(0..20))))
+  mapped = draw(shift, shift.flood.signs(), true)
+  for name in town.street_names { expect mapped.text().contains(name) }
+  for doorstep in town.doorsteps {
+    (column, row) = (2 * town.column_of(doorstep), town.row_of(doorstep))
+    expect text_at(mapped, column, row - 2, 4) == "▟██▙"
+    expect text_at(mapped, column, row - 1, 4) == "▐∩□▌"
+  }
+}
+
+test "every wet cellar's level can be read with the map on, and with every cover burst" {
+  shift = shift_soaked(shift_knowing_all(Shift.new(u32(each(0..20)))), 250)
+  signs = flood.Signs { ..shift.flood.signs(), strains: [:bursting; town.cover_count] }
+  mapped = draw(shift, signs, true)
+  for doorstep in town.doorsteps {
+    expect text_at(mapped, 2 * town.column_of(doorstep) + 1, town.row_of(doorstep) - 1, 2) == "▄▄"
+  }
+}
+
 test "a cover is drawn quiet, rattling or burst on its own tile" {
   cover = each(0..town.cover_count)
   (strain, mark) = each((flood.Strain.quiet, '●'), (:rattling, '◐'), (:bursting, '○'))
