@@ -1,7 +1,8 @@
-// Draws the pipes that the worker knows over the town, as dotted lines.
+// Draws the pipes that the worker knows over the town, as dotted lines with arrows on them.
 import extra/tui { Color, Frame }
 import ./notebook { Notebook }
 import ./palette { ink }
+import ./scene
 import ./town { CoverId, GrateId, Tile }
 
 // The lines are made of braille characters, each of which has 2 dots across and 4 down.
@@ -9,7 +10,10 @@ const dot_bits: [[u32; 2]; 4] = [[0x01, 0x08], [0x02, 0x10], [0x04, 0x20], [0x40
 const blank_braille: u32 = 0x2800
 const dots_per_tile = 4
 
-data Cell { dots: u32, color: Color }
+const dots_per_arrow = 3 * dots_per_tile
+
+// An arrow is shown in place of the cell's dots.
+data Cell { dots: u32 = 0, arrow: Char? = none, color: Color }
 type Sketch = Map<(Int, Int), Cell>
 
 pub fn draw_all(edit frame: Frame, notebook: Notebook) {
@@ -52,18 +56,38 @@ fn add_line(edit sketch: Sketch, from: Tile, to: Tile, color: Color) {
   (from_x, from_y) = center_dot(from)
   (to_x, to_y) = center_dot(to)
   steps = max((to_x - from_x).abs(), (to_y - from_y).abs())
+
+  // An arrow that's due waits for a cell where it will be seen.
+  var arrow_due = 0
   for step in 0..steps {
     x = from_x + (to_x - from_x) * step / steps
     y = from_y + (to_y - from_y) * step / steps
-    edit cell = sketch.get_or_insert((x / 2, y / 4), Cell { dots: 0, color })
-    cell = Cell { dots: cell.dots | dot_bits[y % 4][x % 2], color }
+    edit cell = sketch.get_or_insert((x / 2, y / 4), Cell { color })
+    cell.dots |= dot_bits[y % 4][x % 2]
+    if cell.arrow is not none { continue }
+    cell.color = color
+    if step >= arrow_due and not scene.hides_pipes(x / 2, y / 4) {
+      cell.arrow = arrow_along(to_x - from_x, to_y - from_y)
+      arrow_due = step + dots_per_arrow
+    }
   }
+}
+
+// No pipe runs uphill.
+fn arrow_along(across: Int, down: Int) -> Char {
+  if down > 2 * across.abs() { return '↓' }
+  if across.abs() > 2 * down {
+    return if across < 0 { '←' } else { '→' }
+  }
+
+  if across < 0 { '↙' } else { '↘' }
 }
 
 fn paint(edit frame: Frame, sketch: Sketch) {
   under = frame.runs()
   for (column, row), cell in sketch {
-    char = Char.of(blank_braille + cell.dots) else panic("every set of dots is a character")
+    dots = Char.of(blank_braille + cell.dots) else panic("every set of dots is a character")
+    char = cell.arrow else dots
     frame.put(column, row, "{char}", ink(cell.color, background_at(under[row], column), bold: true))
   }
 }

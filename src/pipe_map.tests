@@ -1,5 +1,6 @@
 import ./network { Network }
-import ./shift { Shift }
+import ./scene
+import ./shift { Shift, shift_knowing_all }
 
 // A column and a row of tiles.
 type Point = (F64, F64)
@@ -32,7 +33,7 @@ fn dotted_points(frame: Frame) -> List<Point> {
   var points = List<Point>()
   for row, line in frame.text().lines() {
     for column, char in line.char_list() {
-      if char is '⠁'..='⣿' { points.push((F64(column) / 2.0, F64(row))) }
+      if char is '⠁'..='⣿' | '←'..='↙' { points.push((F64(column) / 2.0, F64(row))) }
     }
   }
 
@@ -64,4 +65,50 @@ test "the whole map has every grate's route, and nothing else" {
   for grate in 0..town.grate_count { routes.append(true_route(network, grate)) }
   drawn = dotted_points(frame)
   expect lies_along(routes, drawn) and lies_along(drawn, routes)
+}
+
+const headings: [(Char, Point); 5] = [
+  ('←', (-1.0, 0.0)),
+  ('↙', (-0.71, 0.71)),
+  ('↓', (0.0, 1.0)),
+  ('↘', (0.71, 0.71)),
+  ('→', (1.0, 0.0)),
+]
+
+// Whether an arrow lies on the way between two tiles, and points along it to within 30 degrees.
+fn has_arrow(rows: [List<Char>], from: Tile, to: Tile) -> Bool {
+  (start, end) = (point_of(from), point_of(to))
+  (across, down) = (end.0 - start.0, end.1 - start.1)
+  length = (across * across + down * down).sqrt()
+  for step in 0..=256 {
+    part = F64(step) / 256.0
+    column = (2.0 * (start.0 + across * part) + 0.5).to_int_clamped(0, 2 * town.width - 2)
+    row = (start.1 + down * part + 0.5).to_int_clamped(0, town.height - 1)
+    for (arrow, (x, y)) in headings {
+      // A tile is two columns wide.
+      is_here = rows[row][column..column + 2].has(arrow)
+      if is_here and (x * across + y * down) / length > 0.86 { return true }
+    }
+  }
+
+  false
+}
+
+test "over the whole town, every line has an arrow that shows which way it runs" {
+  for seed in 0..300 {
+    shift = shift_knowing_all(Shift.new(u32(seed)))
+    town_text = scene.draw(shift, shift.flood.signs(), true).text()
+    rows = town_text.lines().map(line => line.pad_end(2 * town.width).char_list())
+    for grate, cover in shift.flood.network.feeds {
+      expect has_arrow(rows, town.grates[grate].tile, town.covers[cover])
+    }
+
+    for cover, pipe in shift.flood.network.pipes {
+      start = town.covers[cover]
+      expect has_arrow(rows, start, match pipe.outlet {
+        :river => town.tile_at(town.column_of(start), town.height - 1)
+        :cover(next) => town.covers[next]
+      })
+    }
+  }
 }

@@ -136,6 +136,17 @@ fn draw_street_names(edit frame: Frame) {
   }
 }
 
+// Whether a house, a grate, a cover or a street's name is drawn over this cell.
+pub fn hides_pipes(column: Int, row: Int) -> Bool {
+  tile = town.tile_at(column / 2, row)
+  if town.terrain[tile] is :roof | :door | :window or town.is_ironwork(tile) { return true }
+  for terrace, (start, name_row) in name_places {
+    if row == name_row and start <= column < start + town.street_names[terrace].size { return true }
+  }
+
+  false
+}
+
 // The roof flashes while water gets in.
 fn draw_house(edit frame: Frame, shift: Shift, house: Size) {
   doorstep = town.doorsteps[house]

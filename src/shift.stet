@@ -127,7 +127,7 @@ pub type Shift {
 
   // The pump never stands on a grate or a cover, and its hose is never stretched past 12 tiles.
   claim if @pump is some(pump) {
-    not is_ironwork(pump.tile) and town.distance(pump.tile, town.covers[pump.hose]) <= 12
+    not town.is_ironwork(pump.tile) and town.distance(pump.tile, town.covers[pump.hose]) <= 12
   }
 
   // Only a beat adds to what's been pumped.
@@ -367,15 +367,11 @@ fn Shift.move_sandbag(edit self) -> Outcome {
     return :lifted_sandbag
   }
 
-  if is_ironwork(@worker) { return :on_ironwork }
+  if town.is_ironwork(@worker) { return :on_ironwork }
   if @barrow == 0 { return :no_sandbag }
   @barrow -= 1
   @sandbags.push(@worker)
   :laid_sandbag
-}
-
-fn is_ironwork(tile: Tile) -> Bool {
-  town.covers.has(tile) or town.grates.any(grate => grate.tile == tile)
 }
 
 // Sets the pump down underfoot, or moves only the hose if it's out already.
@@ -385,7 +381,7 @@ fn Shift.put_hose_in(edit self, cover: CoverId) -> Outcome {
   if @pump is some(pump) {
     if not @can_reach(pump.tile) { return :refused(:out_of_reach) }
     if pump.hose == cover { return :refused(:hose_already_in(cover)) }
-  } else if is_ironwork(@worker) {
+  } else if town.is_ironwork(@worker) {
     return :refused(:on_ironwork)
   }
 

@@ -196,6 +196,10 @@ pub const covers: [Tile; cover_count] = [
   tile_at(21, 17),
 ]
 
+pub fn is_ironwork(tile: Tile) -> Bool {
+  covers.has(tile) or grates.any(grate => grate.tile == tile)
+}
+
 // The player knows grates by letter and covers by number.
 pub fn grate_label(grate: GrateId) -> Text { "{Char(u8('a' + grate))}" }
 pub fn cover_label(cover: CoverId) -> Text { "{cover + 1}" }
