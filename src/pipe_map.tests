@@ -97,7 +97,7 @@ fn has_arrow(rows: [List<Char>], from: Tile, to: Tile) -> Bool {
 test "over the whole town, every line has an arrow that shows which way it runs" {
   for seed in 0..300 {
     shift = shift_knowing_all(Shift.new(u32(seed)))
-    town_text = scene.draw(shift, shift.flood.signs(), true).text()
+    town_text = scene.draw(shift, shift.flood.signs(), :all_pipes).text()
     rows = town_text.lines().map(line => line.pad_end(2 * town.width).char_list())
     for grate, cover in shift.flood.network.feeds {
       expect has_arrow(rows, town.grates[grate].tile, town.covers[cover])

@@ -13,13 +13,15 @@ pub const rows = town.height
 pub const sandbag = "()"
 pub const pump_style = ink(palette.night, palette.foam, bold: true)
 
-// Standing at a grate shows its known route, even when the other pipes aren't shown.
-pub fn draw(shift: Shift, signs: flood.Signs, shows_pipes: Bool) -> Frame {
+// Which of the known pipes are drawn. The route is that of the grate that the worker is at.
+pub type Overlay = no_pipes | route | all_pipes
+
+pub fn draw(shift: Shift, signs: flood.Signs, overlay: Overlay) -> Frame {
   var frame = Frame.new((columns, rows))
   for tile in 0..town.tile_count { draw_tile(edit frame, shift, tile) }
-  if shows_pipes {
+  if overlay == :all_pipes {
     pipe_map.draw_all(edit frame, shift.notebook)
-  } else if shift.grate_in_reach() is some(grate) {
+  } else if overlay == :route and shift.grate_in_reach() is some(grate) {
     pipe_map.draw_route(edit frame, shift.notebook, grate)
   }
 

@@ -6,7 +6,7 @@ fn text_at(frame: Frame, column: Int, row: Int, size: Size) -> Text {
 
 test "the pipe map leaves every house and street name as it was" {
   shift = shift_knowing_all(Shift.new(u32(each(0..20))))
-  mapped = draw(shift, shift.flood.signs(), true)
+  mapped = draw(shift, shift.flood.signs(), :all_pipes)
   for name in town.street_names { expect mapped.text().contains(name) }
   for doorstep in town.doorsteps {
     (column, row) = (2 * town.column_of(doorstep), town.row_of(doorstep))
@@ -18,7 +18,7 @@ test "the pipe map leaves every house and street name as it was" {
 test "every wet cellar's level can be read with the map on, and with every cover burst" {
   shift = shift_soaked(shift_knowing_all(Shift.new(u32(each(0..20)))), 250)
   signs = flood.Signs { ..shift.flood.signs(), strains: [:bursting; town.cover_count] }
-  mapped = draw(shift, signs, true)
+  mapped = draw(shift, signs, :all_pipes)
   for doorstep in town.doorsteps {
     expect text_at(mapped, 2 * town.column_of(doorstep) + 1, town.row_of(doorstep) - 1, 2) == "▄▄"
   }
@@ -31,6 +31,6 @@ test "a cover is drawn quiet, rattling or burst on its own tile" {
   var signs = shift.flood.signs()
   signs.strains[cover] = strain
   tile = town.covers[cover]
-  row = draw(shift, signs, false).text().lines()[town.row_of(tile)].char_list()
+  row = draw(shift, signs, :route).text().lines()[town.row_of(tile)].char_list()
   expect row[2 * town.column_of(tile)] == mark
 }

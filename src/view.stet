@@ -115,7 +115,7 @@ fn lay_out(app: App, signs: Signs, status: Str) -> Frame {
     return frame
   }
 
-  frame.put_frame(0, 0, scene.draw(app.shift, signs, app.shows_pipes))
+  frame.put_frame(0, 0, scene.draw(app.shift, signs, overlay(app.phase, app.shows_pipes)))
   frame.put_frame(scene.columns + 1, 0, panel.draw(app.shift, signs))
   if app.phase is :over(report) {
     if not app.shows_pipes { frame.put_frame(3, 5, cards.draw_report(report)) }
@@ -127,6 +127,12 @@ fn lay_out(app: App, signs: Signs, status: Str) -> Frame {
   color = if app.phase == :working { palette.faint } else { palette.warning }
   frame.put(1, scene.rows + 2, key_help(app.phase, app.shift.is_swept()), ink(color))
   frame
+}
+
+table overlay(phase: Phase, shows_pipes: Bool) -> scene.Overlay {
+  _        | true  => :all_pipes
+  :over(_) | false => :no_pipes
+  _        | false => :route
 }
 
 table key_help(phase: Phase, is_swept: Bool) -> Str {

@@ -443,6 +443,14 @@ test "the storm ends with a report, and m then shows the whole network" {
   expect player.sees_pipes() and not player.screen().contains("?")
 }
 
+test "no route is drawn behind the report, though the worker is at a grate" {
+  var player = Player.new()
+  player.press("dd")
+  while not player.app.shift.is_over() { player.app.hurry() }
+  expect player.app.shift.grate_in_reach() is not none
+  expect player.screen().contains("The storm has passed") and not player.sees_pipes()
+}
+
 test "r plays the same storm again, and n the next one" {
   (seed, key, next) = each((u32(1), "r", u32(1)), (1, "n", 2), (u32.max_value(), "n", 0))
   var player = player_after_storm(seed)
