@@ -39,7 +39,7 @@ fn legend() -> List<(Text, Style, Text)> {
     cover_entry(:quiet, "a manhole cover: listen here"),
     cover_entry(:rattling, "rattling: watch it for clues"),
     cover_entry(:bursting, "burst"),
-    ("==", ink(palette.chalk, palette.concrete), "the gate of a park or a parking lot"),
+    (scene.gate, ink(palette.chalk, palette.concrete), "the gate of a park or a parking lot"),
     (scene.sandbag, ink(palette.mulch, palette.sand), "a sandbag"),
     ("≈≈", ink(palette.foam, palette.deep), "too deep for doors, or a full park"),
   ]

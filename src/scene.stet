@@ -10,6 +10,7 @@ import ./town { Direction, Tile }
 pub const columns = town.width * 2
 pub const rows = town.height
 
+pub const gate = "=="
 pub const sandbag = "()"
 pub const pump_style = ink(palette.night, palette.foam, bold: true)
 
@@ -89,7 +90,7 @@ fn dry_look(shift: Shift, tile: Tile) -> (Str, Style) {
     :street | :lane => (slope(tile).map(arrow) else "  ", ink(palette.faint, palette.asphalt))
     :park => (if speckle(tile) % 3 == 0 { "\" " } else { " ." }, ink(palette.sprout, palette.grass))
     :lot => ("╷ ", ink(palette.faint, palette.concrete))
-    :gate => ("==", ink(palette.chalk, palette.concrete))
+    :gate => (gate, ink(palette.chalk, palette.concrete))
     :tree => ("♣ ", ink(palette.foliage[speckle(tile) % 3], palette.garden))
     :garden | :roof | :door | :window =>
       (raindrop(shift, tile), ink(palette.shallow, palette.garden))
@@ -107,8 +108,9 @@ fn raindrop(shift: Shift, tile: Tile) -> Str {
   if speckle(origin) * 6 < weather.rainfall(shift.beat) { " ╎" } else { "  " }
 }
 
-// The low wall along the top and the bottom of a park or a lot.
+// The gate of a park or a lot, and the low wall along its top and bottom. No water hides these.
 fn fence_mark(tile: Tile) -> Str? {
+  if town.terrain[tile] == :gate { return gate }
   if not town.terrain[tile] is :park | :lot { return none }
   if town.terrain[tile - town.width] == :street { return "▔▔" }
   if town.terrain[tile + town.width] == :street { "▁▁" } else { none }

@@ -34,3 +34,18 @@ test "a cover is drawn quiet, rattling or burst on its own tile" {
   row = draw(shift, signs, :route).text().lines()[town.row_of(tile)].char_list()
   expect row[2 * town.column_of(tile)] == mark
 }
+
+test "every gate shows all through a storm, however deep the water on it" {
+  gates = town.open_tiles.filter(tile => town.terrain[tile] == :gate)
+  var shift = Shift.new(1), deepest = 0
+  while not shift.is_swept() {
+    for _ in 0..50 { shift.advance() }
+    frame = draw(shift, shift.flood.signs(), :route)
+    for tile in gates {
+      expect text_at(frame, 2 * town.column_of(tile), town.row_of(tile), 2) == "=="
+      deepest = max(deepest, shift.flood.streets[tile])
+    }
+  }
+
+  expect deepest > pond_depth
+}
