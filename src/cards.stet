@@ -8,15 +8,18 @@ import ./shift
 import ./town
 
 const story = [
-  "A cloudburst is coming, leaves are choking the drains, and you are the",
-  "town's only street worker. Keep the cellars dry.",
+  "A cloudburst is coming, and you are the town's only street worker. Keep the",
+  "cellars dry. Every grate you clear feeds pipes that you can't see, and an",
+  "overloaded pipe lifts somebody else's manhole. So store the storm: lay a",
+  "sandbag in a lane just below a gate, pile leaves on the drain inside, and let",
+  "it down in the lulls and the dry spell. At 0:00 comes the sweep: the day crew",
+  "clears every grate and lifts every sandbag and the pump. The cellars are",
+  "judged once all the water has stopped.",
   "",
-  "Every grate you clear sends its street into pipes that you can't see, and",
-  "an overloaded pipe lifts somebody else's manhole. The pipes can't take it",
-  "all at once, so store the storm: lay a sandbag in a lane just below a gate,",
-  "pile leaves on the drain inside, and let it down again in the lulls and in",
-  "the dry spell. At 0:00 comes the sweep: the day crew clears every grate and",
-  "lifts every sandbag. The cellars are judged once all the water has stopped.",
+  "Listen at a cover to note its pipe's flow, in units a beat. A clear grate",
+  "takes up to 40. One of manholes 1 to 7 hides an old culvert, which carries 30",
+  "extra, straight to the river. Your pump moves up to 30 from its own tile into",
+  "any manhole within 12 tiles, however full that pipe is.",
 ]
 
 const keys = [
@@ -24,11 +27,11 @@ const keys = [
   ("Space", "rake, or listen"),
   ("l", "pile leaves back"),
   ("b", "lay or lift a sandbag"),
+  ("1 to 9", "pump into that manhole"),
+  ("0", "lift the pump"),
   ("m", "map the known pipes"),
   ("f", "let time fly"),
-  ("p", "pause"),
-  ("?", "this page"),
-  ("q", "quit"),
+  ("p, ?, q", "pause, help, quit"),
 ]
 
 fn legend() -> List<(Text, Style, Text)> {
@@ -41,6 +44,7 @@ fn legend() -> List<(Text, Style, Text)> {
     cover_entry(:bursting, "burst"),
     (scene.gate, ink(palette.chalk, palette.concrete), "the gate of a park or a parking lot"),
     (scene.sandbag, ink(palette.mulch, palette.sand), "a sandbag"),
+    ("P1", scene.pump_style, "the pump, with its hose in manhole 1"),
     ("≈≈", ink(palette.foam, palette.deep), "too deep for doors, or a full park"),
   ]
 }
@@ -55,19 +59,19 @@ fn cover_entry(strain: Strain, meaning: Str) -> (Text, Style, Text) {
 }
 
 pub fn draw_briefing(edit frame: Frame) {
-  frame.put(3, 1, "EVERY GRATE YOU CLEAR", ink(palette.leaf, bold: true))
-  for row, line in story { frame.put(3, 3 + row, line, ink(palette.chalk)) }
+  frame.put(2, 0, "EVERY GRATE YOU CLEAR", ink(palette.leaf, bold: true))
+  for row, line in story { frame.put(2, 1 + row, line, ink(palette.chalk)) }
   for row, (mark, style, meaning) in legend() {
-    frame.put(3, 13 + row, mark, style)
-    frame.put(6, 13 + row, meaning, ink(palette.faint))
+    frame.put(2, 14 + row, mark, style)
+    frame.put(5, 14 + row, meaning, ink(palette.faint))
   }
 
   for row, (key, action) in keys {
-    frame.put(43, 13 + row, key.pad_start(12), ink(palette.white, bold: true))
-    frame.put(57, 13 + row, action, ink(palette.faint))
+    frame.put(43, 14 + row, key.pad_start(12), ink(palette.white, bold: true))
+    frame.put(57, 14 + row, action, ink(palette.faint))
   }
 
-  frame.put(3, 23, "Press Enter to go out.", ink(palette.vest, bold: true))
+  frame.put(57, 23, "Press Enter to go out.", ink(palette.vest, bold: true))
 }
 
 pub fn draw_report(report: Report) -> Frame {

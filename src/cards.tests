@@ -48,3 +48,12 @@ test "with no orders, both columns have the storm's final figures, and there are
   expect card_has(report, "Water in cellars {damage} {damage}")
   expect card_has(report, "after the sweep {late} {late}")
 }
+
+test "no line of the briefing is cut off or written over" {
+  var frame = palette.blank_frame(80, 24)
+  draw_briefing(edit frame)
+  text = frame.text()
+  expect story.all(line => text.contains(line))
+  expect keys.all(((key, action)) => text.contains("{key}  {action}"))
+  expect legend().all(((mark, _, meaning)) => text.contains("{mark} {meaning}"))
+}

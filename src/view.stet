@@ -136,8 +136,8 @@ table overlay(phase: Phase, shows_pipes: Bool) -> scene.Overlay {
 }
 
 table key_help(phase: Phase, is_swept: Bool) -> Str {
-  :briefing or :working | true  => "f let time fly  m map  p pause  ? help"
-  :briefing or :working | false => "arrows walk  Space rake/listen  l leaves  b sandbag  m map  p pause  ? help"
+  :briefing or :working | true  => "f let time fly  m map  p pause  ? help  q quit"
+  :briefing or :working | false => "wasd:walk Space:rake l:leaves b:bag 0-9:pump m:map f:fast p:pause ?:help q:quit"
   :paused               | _     => "PAUSED   p carry on   m map   ? help   q quit"
   :over(_)              | _     => "m see where the pipes ran   r this storm again   n the next storm   q quit"
 }

@@ -283,17 +283,30 @@ fn Player.skip_to(edit self, beat: Size) {
   while @app.shift.beat < beat { @app.tick() }
 }
 
-test "the briefing explains the sweep, and all of it fits" {
+test "the briefing explains the sweep, the culvert and the pump, and all of it fits" {
   var player = Player { app: App.new(1), session: ui.Session.new((80, 24)) }
   text = player.screen()
   for part in [
-    "the sweep: the day crew clears every grate and",
+    "At 0:00 comes the sweep: the day crew",
+    "clears every grate and lifts every sandbag and the pump.",
+    "hides an old culvert, which carries 30",
+    "any manhole within 12 tiles, however full that pipe is.",
+    "the pump, with its hose in manhole 1",
+    "1 to 9  pump into that manhole",
+    "pause, help, quit",
     "judged once all the water has stopped.",
     "too deep for doors",
     "Press Enter to go out.",
   ] {
     expect text.contains(part)
   }
+}
+
+test "the key line fits, with f and q all through a storm, and the pump until the sweep" {
+  var player = Player.new()
+  expect player.screen().lines()[23].ends_with("0-9:pump m:map f:fast p:pause ?:help q:quit")
+  player.skip_to(1700)
+  expect player.screen().lines()[23] == " f let time fly  m map  p pause  ? help  q quit"
 }
 
 test "the lines under the town say to let the water down, and then what the crew did" {

@@ -31,6 +31,8 @@ fn main() {
   wait_for(terminal, edit screen, "Ridge Road")
   terminal.add("a ".bytes)
   wait_for(terminal, edit screen, "You listen")
+  terminal.add("1".bytes)
+  wait_for(terminal, edit screen, "a beat into manhole 1")
   terminal.add("f".repeat(1000).bytes)
   wait_for(terminal, edit screen, "The storm has passed")
   wait_for(terminal, edit screen, "122,265")
