@@ -22,7 +22,7 @@ Rules 1 to 6, 9 and 10 hold through the dry spell and the sweep as well.
 - The town and the rain are the same in every storm. The storm's number decides the pipes, the culvert and where leaves fall, and nothing that the worker does changes any of them.
 - Each of manholes 1 to 7 has the culvert about equally often. It's fed, fills, rattles and bursts like any pipe.
 - A pipe is sized for the streets that drain through it, so those above the culvert count for no pipe below it. The culvert carries 30 units a beat more than a fair pipe would there.
-- Only listening at its cover, or the storm's end, reveals the culvert or a pipe's flow. A rattle never does.
+- Only listening at its cover, or the storm's end, reveals the culvert or a pipe's flow. A rattle never does. The panel's totals stay true, though, so they can hint at where pumped water is going.
 - While the pump is out, a line on the river says what it moved in the last beat, and into which manhole.
 - The news of the culvert stays up for at least 30 beats. What else is found in that time goes only into the notebook.
 - The rain stops at beat 1,300, and the shift lasts 1,700 beats. Leaves fall throughout it, and none falls afterward.
@@ -39,6 +39,7 @@ Rules 1 to 6, 9 and 10 hold through the dry spell and the sweep as well.
 - Listening goes on until the worker is told to do something else, and another Space takes no time. A grate that's choked or dry can't be heard.
 - A rattling or burst cover within 12 tiles gives away one thing that runs into it about every six beats, even after the sweep.
 - `b` lifts a sandbag that's within reach rather than lay another, so two never lie side by side.
+- No pipe line hides a house or a street's name, no spray hides a cellar's level, and no water hides a gate.
 - A sandbag can't go on a grate or a cover, and water that's deep enough runs over one.
 - Setting the pump down or moving its hose takes 6 beats, and lifting it takes 3. Like any order, each takes effect as it begins.
 - The hose reaches 12 tiles from the pump, wherever the worker stands, counting columns plus rows, over walls and gardens.

@@ -15,43 +15,59 @@ It needs a UTF-8 terminal of at least 80 by 24, and looks best with 256 colors.
 | Space | Rake an armful off a grate (`#a`), or listen at a manhole cover (`●1`) |
 | `l` | Pile an armful of leaves back. Three choke a grate |
 | `b` | Lay one of your four sandbags, or lift one |
-| `m` | Draw the pipes that you've found over the town |
+| `1` to `9` | Set the pump down with its hose in that manhole, or move the hose |
+| `0` | Lift the pump |
+| `m` | Draw the pipes that you've found over the town. Arrows show which way they run |
 | `f` | Let time fly |
 | `p`, `?`, `q` | Pause, help, quit. During a storm `q` pauses first, and quits from the pause |
 | `r`, `n` | After a storm, play it again or play the next one |
 
 - Use the opening drizzle to listen at covers. Later, a rattling cover gives clues to anyone nearby.
+- Listening notes a pipe's flow, which is the units that it carries in a beat. Beside a grate you're told the most that it takes in a beat: 40 when it's clear, and 18, 7 and 0 as the leaves pile up.
 - Grates in the dips have houses beside them, and need raking. On a slope, water runs past a choked grate.
 - A sandbag in a lane, just below a gate (`==`), turns the water into that park or parking lot. Choke its drain to hold the water, and open it a little between cloudbursts.
 - A sandbag on a doorstep shields that one cellar, until the water is deep enough to run over it. It also dams the street, which can flood someone else.
 
+## The culvert and the pump
+In each storm, one of manholes 1 to 7 opens on the old culvert. It runs straight to the river, and carries 30 units a beat more than an ordinary pipe would there. Listen at its cover to find it. The news then announces it, and the notebook marks it `culvert`.
+
+You have one pump. A manhole's number sets it down underfoot, anywhere but on a grate or a cover, with its hose in that manhole. The hose reaches 12 tiles from the pump, counting columns plus rows. While you're within a step of the pump, another number moves the hose, and `0` lifts it.
+
+In each beat the pump moves up to 30 units from its own tile into that pipe, however full the pipe is. So stand it in a pond, and put the hose in the culvert: a small pipe soon bursts. It needs no tending.
+
+The town shows it as `P3` when its hose is in manhole 3, and a line on the river says what it moved in the last beat. It's `℗3` on a sandbag, where little water gets to it.
+
 ## The sweep
 The rain stops with about a minute left on the clock. Use that dry spell to let the stored water down, no faster than the pipes can take it.
 
-At 0:00 comes the sweep. The day crew clears every grate and puts every sandbag back on the barrow, so whatever is still stored comes down at once. You can give no more orders, and you watch the water run at ten times the usual speed. `f`, `m`, `p`, `?` and `q` work as before.
+At 0:00 comes the sweep. The day crew clears every grate and puts every sandbag and the pump back on the barrow, so whatever is still stored comes down at once. You can give no more orders, and you watch the water run at ten times the usual speed. `f`, `m`, `p`, `?` and `q` work as before.
 
-The report comes when the water has stopped moving. It judges your cellars against the same storm with nobody at work, and says how much got into them after the sweep.
+The report comes when the water has stopped moving. It judges your cellars against the same storm with nobody at work, and says how much got into them after the sweep, and how much you pumped.
 
 ## What's proved
 - Every whole unit of rain that the weather has brought so far is on the streets, in the pipes, in a cellar or out to the river.
-- A manhole bursts only when its pipe is overloaded, and only the excess comes out. In every beat, a cover spouts exactly what its pipe held, plus what ran in from its own grates and the pipes above, less what it passed on and what it can hold. That water lands on the cover's own tile, and no other water comes back up.
+- A manhole bursts only when its pipe is overloaded, and only the excess comes out. In every beat, a cover spouts exactly what its pipe held, plus what ran in from its own grates, the hose and the pipes above, less what it passed on and what it can hold. That water lands on the cover's own tile, and no other water comes back up.
+- In a beat, the pump takes what the grates have left on its own tile, up to 30 units, and all of that enters its hose's pipe. The report's total is the sum of what it moved.
+- There's one pump, and only its own orders and the sweep move it. It's set down underfoot, never stands on a grate or a cover, and never has its hose more than 12 tiles away. You can't lift it or move the hose from more than a step away.
 - A cellar never drains, and holds 500 units at most. The report counts just the water in the cellars, and gives five stars exactly when there's none. Its figure for after the sweep is what your cellars have gained since then.
 - The report is final: when it comes, any number of further beats would leave every tile, pipe and cellar, and the river, as they are. The storm ends with the first beat after the sweep that changes none of them.
-- From the sweep on, every grate is clear, no sandbag is out, nobody is listening, and an order changes nothing.
+- From the sweep on, every grate is clear, no sandbag or pump is out, nobody is listening, and an order changes nothing.
 - The network never changes during a storm. Whatever keys are pressed, the report can't come and new pipes can't be laid until the storm has run to its last beat.
 - Once a storm's clock has started, you can only quit it from a pause, apart from by Ctrl-C.
 - Every pipe leads to the river, with no loops.
-- Whatever the notebook holds is true of the network. It starts each storm blank, and until the last beat it loses nothing, and gains only what can be heard at the cover where the worker is listening, or what runs into a cover that's rattling or burst within 12 tiles.
-- The screen shows no pipe that you haven't found. Two games are drawn just the same if they agree on what's above ground, the notebook, which covers rattle or burst, the totals on the panel, and the load and capacity of the pipe that you're listening to.
+- Whatever the notebook holds is true of the network. It starts each storm blank, and until the last beat it loses nothing, and gains only what can be heard at the cover where the worker is listening, or what runs into a cover that's rattling or burst within 12 tiles. So only listening, or the storm's end, gives it a pipe's flow or the culvert.
+- The screen shows no pipe, flow or culvert that you haven't found. Two games are drawn just the same if they agree on what's above ground, the pump and what it moved, the notebook, which covers rattle or burst, the totals on the panel, and the load and capacity of the pipe that you're listening to.
 - The sandbags on the barrow and on the ground always come to four, and no doorstep refuses one.
 - An order that changes nothing takes no time.
 
 ## What's only tested
 - **The water:** how hard it rains, how it runs over the streets, how much a grate takes, when a cover starts to rattle and when a cellar starts to fill. The proofs alone would allow water that never moves. It's also only tested that the water does come to rest, so that the storm ends, that pipes run downhill, that each carries something, and that each cover has its tile to itself.
+- **The culvert:** that each storm has just one, how often each manhole has it, and how it and the other pipes are sized.
+- **The pump:** that each beat runs the pump that the worker set down, that a fair order isn't refused, that a park's wall stops the worker's reach, and how long each order takes. The proof and the code also share their test of what's a grate or a cover.
 - **The notebook:** how often a rattle gives a clue, that a running grate does get heard, and how distance is measured.
 - **The report:** the figures for the storm with nobody at work, and the verdicts below five stars.
 - **The screen and the keys:** what each key does, how fast the storm runs, that speed and pauses don't change its result, and that what's drawn is right, including how much is stored. The proof about hidden pipes stops at the 80 by 24 picture, before it's put on the terminal.
-- **The balance.** In src/balance.tests, scripted players show over 100 storms that storing the rain and letting it down lets in, on average, at most half as much as raking everything, and at most two thirds as much as never letting it down. They don't show that knowing the pipes helps, since the best of them never looks at one. It keeps every cellar dry in a few storms, such as 437 and 873.
+- **The balance.** In src/balance.tests, scripted players show over 100 storms that storing the rain and letting it down lets in, on average, at most half as much as raking everything, and at most two thirds as much as never letting it down. They also show that knowing the pipes pays: the player who listens for the culvert and pumps into it lets in about 730 units, against 1,230 for guessing the manhole and 1,420 for never pumping. Even without the pump, every cellar can be kept dry in a few storms, such as 286 and 726.
 
 The proofs don't rule out a crash or a hang. Indexes and arithmetic that the compiler can't prove safe are checked at run time, and so is the rule that a busy worker takes no order.
 
@@ -59,7 +75,7 @@ The proofs don't rule out a crash or a hang. Indexes and arithmetic that the com
 | In src/ | What it has |
 |-|-|
 | town, network, weather | The map, the hidden pipes and the rain |
-| flood | Where all the water is, and how it moves |
+| flood | Where all the water is, and how it runs or is pumped |
 | shift, notebook, report | The worker's storm and its sweep, what they've found, and the verdict |
 | app, view, main | Pausing and queued orders, the keys, and the terminal |
 | scene, pipe_map, panel, cards, words, palette | Drawing |
