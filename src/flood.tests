@@ -1,4 +1,3 @@
-import arrays
 import random
 import ./network { Pipe, culvert_of, network_of }
 
@@ -22,7 +21,8 @@ pub fn flood_over(flood: Flood, network: Network) -> Flood { Flood { ..flood, ne
 
 // The same water, with this much more in every cellar.
 pub fn flood_soaked(flood: Flood, units: Units) -> Flood {
-  cellars = arrays.map(flood.cellars, held => Units(held + units))
+  var cellars = copy flood.cellars
+  for edit held in cellars { held += units }
   Flood { ..flood, cellars, fallen: flood.fallen + units * town.house_count }
 }
 
