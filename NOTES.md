@@ -1,7 +1,7 @@
 # Notes
 
 ## Open questions
-None.
+- **Should the news of a burst name grates whose pipes I haven't found?** The ticket asked for every grate whose water goes through the manhole, but that would give pipes away, against rule 5, which it doesn't mention. So rule 5 stands: the line names a grate or the pump only if my notebook has its whole way to that manhole. Far from a burst, the line may name only some of them, or none. Naming them all would need an exception to rule 5.
 
 ## Rules that must always hold
 1. **No rain goes missing, and none appears.** Every whole unit that has fallen is on the streets, in the pipes, in a cellar or out to the river.
@@ -15,8 +15,10 @@ None.
 9. **There's one pump,** on the barrow or on the ground. It takes water only from its own tile, 30 units a beat at most, and all of that enters its hose's pipe in the same beat.
 10. **The screen shows neither the culvert nor a pipe's figure before I've found it.**
 11. **Knowing the pipes pays.** On average, listening for the culvert and pumping into it lets in at most three quarters as much as guessing the manhole, and at most two thirds as much as never pumping.
+12. **The news never blames a grate or the pump wrongly.** Whatever it names took water in the last beat, and sends it through the burst manhole's pipe.
+13. **The news line always fits the screen.**
 
-Rules 1 to 6, 9 and 10 hold through the dry spell and the sweep as well.
+Rules 1 to 6, 9, 10, 12 and 13 hold through the dry spell and the sweep as well.
 
 ## Other rules
 - The town and the rain are the same in every storm. The storm's number decides the pipes, the culvert and where leaves fall, and nothing that the worker does changes any of them.
@@ -24,12 +26,13 @@ Rules 1 to 6, 9 and 10 hold through the dry spell and the sweep as well.
 - A pipe is sized for the streets that drain through it, so those above the culvert count for no pipe below it. The culvert carries 30 units a beat more than a fair pipe would there.
 - Only listening at its cover, or the storm's end, reveals the culvert or a pipe's flow. A rattle never does. The panel's totals stay true, though, so they can hint at where pumped water is going.
 - While the pump is out, a line on the river says what it moved in the last beat, and into which manhole.
-- The news of the culvert stays up for at least 30 beats. What else is found in that time goes only into the notebook.
+- The news of the culvert stays up for at least 30 beats. What else is found in that time goes only into the notebook, and no burst is told of until the 30 are up.
+- The news of a burst goes by where the hose was during the last beat. Moving the hose or lifting the pump changes it only after the next beat.
 - The rain stops at beat 1,300, and the shift lasts 1,700 beats. Leaves fall throughout it, and none falls afterward.
 - The sweep comes straight after the 1,700th beat. It also ends any listening and drops the orders that are waiting.
 - The storm is over after the first beat, following the sweep, that leaves every tile, pipe and cellar, and the river, as it found them. Until then it's under way, and the notebook doesn't fill in.
 - A storm is judged by its cellars, against the same storm with nobody at work, which has the same ending.
-- From the end of the rain, the last finding shares its line under the town with advice on what to do. After the sweep, the key help leaves out the worker's keys.
+- From the end of the rain, the last finding shares its line under the town with advice on what to do, unless the news of a burst has taken the line. After the sweep, the key help leaves out the worker's keys.
 - Grass soaks up nothing. Parks and parking lots count as streets.
 - The storm runs in real time, at ten times the usual speed after the sweep, and neither speed nor pausing changes its result. It waits during a pause, on the help page, and while the window is too small.
 - The worker reaches grates, covers, sandbags and the pump from one step away, but not over a park's wall.
