@@ -34,6 +34,7 @@ pub type Flood {
   // What went down each grate and the hose in the last beat, and what burst from each manhole.
   pub readonly swallowed: ByGrate = [0; town.grate_count],
   pub readonly pumped: Units = 0,
+  pub readonly pumped_into: CoverId? = none,  // where the hose was then, though it may have moved
   pub readonly spouts: ByCover = [0; town.cover_count],
 }
   // No rain goes missing, and none appears.
@@ -82,6 +83,8 @@ pub fn Flood.advance(
       0
     }
 
+  claim @pumped_into == pump?.hose
+
   // A pipe's load is what it held, plus what its grates, the hose and the pipes above gave it, less
   // what it passed on. Its manhole spouts exactly the part of that load that it can't hold.
   claim every cover in 0..town.cover_count {
@@ -105,6 +108,7 @@ pub fn Flood.advance(
   @fallen += rain
   @swallowed = swallow(@network, intakes, edit @streets, edit @pipes)
   @pumped = run_pump(pump, edit @streets, edit @pipes)
+  @pumped_into = pump?.hose
   @river += carry(@network, edit @pipes)
   @spouts = burst(@network, edit @pipes, edit @streets)
   seep(edit @streets, edit @cellars)

@@ -188,6 +188,7 @@ pub fn Shift.advance(edit self) {
   claim if not (old self).is_over() {
     @total_pumped == old @total_pumped + @flood.pumped
       and @flood.pumped <= if old @pump is none { 0 } else { 30 }
+      and @flood.pumped_into == (old @pump)?.hose
   }
 
   // The storm ends with the first beat after the sweep that leaves the water as it found it.

@@ -339,3 +339,14 @@ test "a pump that's left alone drains its tile into its hose's pipe, and reveals
   expect pumping.flood.cellars[1] == 0 and idle.flood.cellars[1] > 0
   expect pumping.notebook == Notebook.new()
 }
+
+test "the last beat's water stays with the pipe that it went into, wherever the hose goes next" {
+  var shift = shift_under(shift_at(town.doorsteps[1]), max_leaves)
+  _ = shift.finish(:hose(0))
+  while shift.beat < 500 { shift.advance() }
+  (order, next) = each((Order.hose(1), some(CoverId(1))), (:lift_pump, none))
+  _ = shift.obey(order)
+  expect shift.pump?.hose == next and shift.flood.pumped > 0 and shift.flood.pumped_into == 0
+  shift.advance()
+  expect shift.flood.pumped_into == next
+}
