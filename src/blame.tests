@@ -1,0 +1,80 @@
+import ./shift { Order, shift_knowing_all }
+
+fn blame_in(shift: Shift) -> Blame? { for_nearest_burst(shift, shift.flood.signs()) }
+
+// A slow model, which works up the real pipes from the manhole. `hose` is where the hose was during
+// the last beat. It leaves out each pipe and grate that the notebook lacks.
+fn model(shift: Shift, hose: CoverId?) -> Blame? {
+  for tiles in 0..town.width + town.height {
+    for cover in 0..town.cover_count {
+      if shift.flood.spouts[cover] > 0
+          and town.distance(shift.worker, town.covers[cover]) == tiles {
+        return model_at(shift, hose, cover)
+      }
+    }
+  }
+
+  none
+}
+
+fn model_at(shift: Shift, hose: CoverId?, cover: CoverId) -> Blame {
+  network = shift.flood.network
+  var pipes: List<CoverId> = [cover], grates = List<GrateId>()
+  for above in reverse 0..cover {
+    if network.pipes[above].outlet is :cover(next)
+        and pipes.has(next)
+        and shift.notebook.outlets[above] is not none {
+      pipes.push(above)
+    }
+  }
+
+  for grate, pipe in network.feeds {
+    if shift.flood.swallowed[grate] > 0
+        and pipes.has(pipe)
+        and shift.notebook.feeds[grate] is not none {
+      grates.push(grate)
+    }
+  }
+
+  Blame { cover, grates, has_pump: shift.flood.pumped > 0 and pipes.any(pipe => hose == pipe) }
+}
+
+test "the blame matches a model all through a storm, with what's been found or with every pipe" (
+  seed: u32,
+  orders: List<Order>,
+) {
+  set_time_limit(120s)
+  var shift = Shift.new(seed)
+  while not shift.is_over() {
+    hose = shift.pump?.hose
+    shift.advance()
+    if shift.is_ready() and not orders.is_empty() {
+      _ = shift.obey(orders[shift.beat % orders.size])
+    }
+
+    expect blame_in(shift) == model(shift, hose)
+    knowing = shift_knowing_all(shift)
+    expect blame_in(knowing) == model(knowing, hose)
+  }
+}
+
+fn idle_until(seed: u32, beat: Size) -> Shift {
+  var shift = Shift.new(seed)
+  while shift.beat < beat { shift.advance() }
+  shift
+}
+
+test "a grate isn't blamed until its whole way to the manhole has been found" {
+  // Grate b feeds manhole 2, which runs to manhole 3.
+  shift = idle_until(10, 326)
+  expect shift.notebook.feeds[1] is none or shift.notebook.outlets[1] is none
+  expect blame_in(shift) == Blame { cover: 2, grates: [3, 5], has_pump: false }
+  expect blame_in(shift_knowing_all(shift))?.grates == [1, 3, 5]
+}
+
+test "a burst that's too far off to give clues is told of, but nothing is blamed" {
+  shift = idle_until(18, 349)
+  expect town.distance(shift.worker, town.covers[8]) == 26
+  expect blame_in(shift) == Blame { cover: 8, grates: [], has_pump: false }
+  expect blame_in(shift_knowing_all(shift))?.grates == [8, 13, 14, 15]
+}
