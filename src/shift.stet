@@ -177,6 +177,7 @@ pub fn Shift.new(seed: Seed) -> Shift {
 
 pub fn Shift.is_swept(self) -> Bool { @beat >= shift_beats }
 pub fn Shift.is_over(self) -> Bool { @has_settled }
+pub fn Shift.has_culvert_news(self) -> Bool { @beat < @news_held_until }
 
 // Lets one beat pass.
 pub fn Shift.advance(edit self) {
@@ -220,13 +221,13 @@ pub fn Shift.advance(edit self) {
 
   @beat += 1
 
-  if @notebook.watch(@flood, @worker) is some(seen) and @beat >= @news_held_until {
+  if @notebook.watch(@flood, @worker) is some(seen) and not @has_culvert_news() {
     @latest_finding = seen
   }
 
   if @listening_at is some(cover)
       and @notebook.listen(@flood, cover) is some(heard)
-      and @beat >= @news_held_until {
+      and not @has_culvert_news() {
     @latest_finding = heard
     if heard.is_culvert() { @news_held_until = @beat + culvert_news_beats }
   }

@@ -121,7 +121,7 @@ fn lay_out(app: App, signs: Signs, status: Str) -> Frame {
     if not app.shows_pipes { frame.put_frame(3, 5, cards.draw_report(report)) }
   } else {
     frame.put(1, scene.rows, status, ink(palette.white))
-    frame.put(1, scene.rows + 1, words.news(app.shift), ink(palette.foam))
+    frame.put(1, scene.rows + 1, words.news(app.shift, signs), ink(palette.foam))
   }
 
   color = if app.phase == :working { palette.faint } else { palette.warning }
@@ -165,11 +165,16 @@ pub spec fn look_alike(one: Shift, other: Shift) -> Bool {
     and one.pump == other.pump
     and one.notebook == other.notebook
     and one.latest_finding == other.latest_finding
+    and one.has_culvert_news() == other.has_culvert_news()
     and one.flood.fallen == other.flood.fallen
     and one.flood.streets == other.flood.streets
     and one.flood.cellars == other.flood.cellars
     and one.flood.pumped == other.flood.pumped
+    and one.flood.pumped_into == other.flood.pumped_into
     and one.flood.river == other.flood.river
+    and (every grate in 0..town.grate_count {
+      (one.flood.swallowed[grate] > 0) == (other.flood.swallowed[grate] > 0)
+    })
     and every cover in 0..town.cover_count { one.flood.strain(cover) == other.flood.strain(cover) }
 }
 

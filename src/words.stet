@@ -1,4 +1,6 @@
 // The lines under the map, which say what the worker has just done, is standing by and has found.
+import ./blame { Blame }
+import ./flood { Signs }
 import ./network
 import ./notebook { Finding, Notebook }
 import ./shift { Leaves, Outcome, PumpRefusal, Shift, hose_length, intake }
@@ -84,8 +86,27 @@ pub fn outlet_label(notebook: Notebook, cover: CoverId) -> Text {
   }
 }
 
+// A burst takes the whole line, and only the news of the culvert outranks it.
+pub fn news(shift: Shift, signs: Signs) -> Text {
+  if not shift.has_culvert_news() and blame.for_nearest_burst(shift, signs) is some(burst) {
+    return describe_burst(burst)
+  }
+
+  usual_news(shift)
+}
+
+fn describe_burst(burst: Blame) -> Text {
+  headline = "Manhole {town.cover_label(burst.cover)} has burst!"
+  letters = burst.grates.map(town.grate_label).join(" ")
+  if burst.grates.is_empty() {
+    if burst.has_pump { "{headline} Fed by the pump." } else { headline }
+  } else {
+    "{headline} Fed by {letters}{if burst.has_pump { " and the pump" } else { "" }}."
+  }
+}
+
 // Clues still come after the rain, so what's said then leaves room for one.
-pub fn news(shift: Shift) -> Text {
+fn usual_news(shift: Shift) -> Text {
   finding = shift.latest_finding.map(describe_finding)
   if shift.beat < weather.rain_beats {
     return finding

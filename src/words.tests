@@ -7,6 +7,19 @@ test "the news names grates and covers as the map does" {
   expect describe_finding(:outlet(6, :river)) == "Found: the old culvert, at manhole 7!"
 }
 
+test "the news of a burst names grates, the pump, both or neither, and fits with all of them" {
+  expect describe_burst(Blame { cover: 2, grates: [], has_pump: false }) == "Manhole 3 has burst!"
+  expect describe_burst(Blame { cover: 0, grates: [], has_pump: true })
+    == "Manhole 1 has burst! Fed by the pump."
+  expect describe_burst(Blame { cover: 2, grates: [3, 4, 6], has_pump: false })
+    == "Manhole 3 has burst! Fed by d e g."
+
+  grates = List.filled_by(town.grate_count, grate => GrateId(grate))
+  line = describe_burst(Blame { cover: 8, grates, has_pump: true })
+  expect line == "Manhole 9 has burst! Fed by a b c d e f g h i j k l m n o p and the pump."
+  expect line.char_count() < 80
+}
+
 test "a pipe sounds half full or more when it rattles, and full when it bursts" {
   var shift = Shift.new(1), strains = Set<Text>()
   while not shift.is_over() {
@@ -31,8 +44,8 @@ test "the advice for the dry spell fits the screen, alone or beside the longest 
   var shift = Shift.new(1)
   while shift.beat < weather.rain_beats { shift.advance() }
   advice = "Let the water down before the sweep."
-  expect news(shift_noting(shift, none)) == advice
-  line = news(shift_noting(shift, :outlet(7, :river)))
+  expect news(shift_noting(shift, none), shift.flood.signs()) == advice
+  line = news(shift_noting(shift, :outlet(7, :river)), shift.flood.signs())
   expect line == "{advice}  Noted: manhole 8 runs out to the river." and line.char_count() < 80
 }
 
