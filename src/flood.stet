@@ -1,4 +1,5 @@
 // Where all the rain is, and how it moves in one beat. No other module can add or move a unit.
+import arrays
 import ./network { Network }
 import ./town { CoverId, Tile }
 
@@ -241,15 +242,20 @@ pub fn Flood.strain(self, cover: CoverId) -> Strain {
 
 // All that can be told of the pipes without listening. The drawing takes this in place of reading
 // them, which is how it's proved to give nothing else away.
-pub data Signs { strains: [Strain; town.cover_count], in_pipes: Units }
+pub data Signs {
+  strains: [Strain; town.cover_count],
+  running: [Bool; town.grate_count],  // the grates that took water in the last beat
+  in_pipes: Units,
+}
 
 pub fn Flood.signs(self) -> Signs {
   claim every cover in 0..town.cover_count { result.strains[cover] == @strain(cover) }
+  claim every grate in 0..town.grate_count { result.running[grate] == (@swallowed[grate] > 0) }
   claim result.in_pipes == @pipes.sum()
 
   var strains = [Strain.quiet; town.cover_count]
   for cover in 0..town.cover_count { strains[cover] = @strain(cover) }
-  Signs { strains, in_pipes: @pipes.sum() }
+  Signs { strains, running: arrays.map(@swallowed, units => units > 0), in_pipes: @pipes.sum() }
 }
 
 // The streets once a beat's rain has fallen on them and run downhill.

@@ -30,6 +30,13 @@ spec fn runs_on(cover: Int, outlet: Outlet) -> Bool {
   }
 }
 
+// Water in the pipe `from` goes through the pipe `to`, which is that one or one below it.
+pub spec fn Network.leads(self, from: CoverId, to: CoverId) -> Bool {
+  decreases town.cover_count - from
+
+  from == to or (@pipes[from].outlet is :cover(next) and @leads(next, to))
+}
+
 // A pipe holds this many beats of its flow, plus what its shaft holds. That sets how much warning a
 // rattle gives.
 const beats_held = 8

@@ -168,8 +168,23 @@ fn Notebook.trace_pipe_into(edit self, network: Network, cover: CoverId) -> Find
 
 // The covers that water passes from this one on, as far as the worker knows.
 pub fn Notebook.route_from(self, first: CoverId) -> List<CoverId> {
+  claim every network: Network {
+    if @is_true_of(network) {
+      every cover in result { network.leads(first, cover) }
+    }
+  }
+
   var route: List<CoverId> = [first], cover = first
   while @outlets[cover] is some(:cover(next)) {
+    invariant every network: Network {
+      if @is_true_of(network) {
+        (every passed in route { network.leads(first, passed) })
+          and every below in 0..town.cover_count {
+            if network.leads(cover, below) { network.leads(first, below) }
+          }
+      }
+    }
+
     route.push(next)
     cover = next
   }

@@ -221,13 +221,13 @@ pub fn Shift.advance(edit self) {
 
   @beat += 1
 
-  if @notebook.watch(@flood, @worker) is some(seen) and not @has_culvert_news() {
+  if @notebook.watch(@flood, @worker) is some(seen) and @beat >= @news_held_until {
     @latest_finding = seen
   }
 
   if @listening_at is some(cover)
       and @notebook.listen(@flood, cover) is some(heard)
-      and not @has_culvert_news() {
+      and @beat >= @news_held_until {
     @latest_finding = heard
     if heard.is_culvert() { @news_held_until = @beat + culvert_news_beats }
   }

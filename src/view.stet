@@ -104,11 +104,12 @@ fn draw(app: App) -> Frame {
   // The storm's number is on the screen, but the drawing never works the pipes out from it.
   claim never uses Network.new
 
-  lay_out(app, app.shift.flood.signs(), words.status(app.shift, app.last_outcome))
+  signs = app.shift.flood.signs()
+  lay_out(app, signs, words.status(app.shift, app.last_outcome), words.news(app.shift, signs))
 }
 
-// `signs` and `status` are all that's read from the pipes themselves.
-fn lay_out(app: App, signs: Signs, status: Str) -> Frame {
+// `signs`, `status` and `news` are all that's read from the pipes themselves.
+fn lay_out(app: App, signs: Signs, status: Str, news: Str) -> Frame {
   var frame = palette.blank_frame(screen_columns, screen_rows)
   if app.phase == :briefing {
     cards.draw_briefing(edit frame)
@@ -121,7 +122,7 @@ fn lay_out(app: App, signs: Signs, status: Str) -> Frame {
     if not app.shows_pipes { frame.put_frame(3, 5, cards.draw_report(report)) }
   } else {
     frame.put(1, scene.rows, status, ink(palette.white))
-    frame.put(1, scene.rows + 1, words.news(app.shift, signs), ink(palette.foam))
+    frame.put(1, scene.rows + 1, news, ink(palette.foam))
   }
 
   color = if app.phase == :working { palette.faint } else { palette.warning }

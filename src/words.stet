@@ -88,6 +88,11 @@ pub fn outlet_label(notebook: Notebook, cover: CoverId) -> Text {
 
 // A burst takes the whole line, and only the news of the culvert outranks it.
 pub fn news(shift: Shift, signs: Signs) -> Text {
+  proved require signs == shift.flood.signs()
+
+  // The line starts in the second of the screen's 80 columns.
+  claim result.char_count() <= 79
+
   if not shift.has_culvert_news() and blame.for_nearest_burst(shift, signs) is some(burst) {
     return describe_burst(burst)
   }
@@ -96,6 +101,8 @@ pub fn news(shift: Shift, signs: Signs) -> Text {
 }
 
 fn describe_burst(burst: Blame) -> Text {
+  claim result.size <= 42 + 2 * burst.grates.size
+
   headline = "Manhole {town.cover_label(burst.cover)} has burst!"
   letters = burst.grates.map(town.grate_label).join(" ")
   if burst.grates.is_empty() {
@@ -107,6 +114,8 @@ fn describe_burst(burst: Blame) -> Text {
 
 // Clues still come after the rain, so what's said then leaves room for one.
 fn usual_news(shift: Shift) -> Text {
+  claim result.char_count() <= 79
+
   finding = shift.latest_finding.map(describe_finding)
   if shift.beat < weather.rain_beats {
     return finding
@@ -123,6 +132,8 @@ fn usual_news(shift: Shift) -> Text {
 }
 
 fn describe_finding(finding: Finding) -> Text {
+  claim result.size <= 41
+
   match finding {
     :feed(grate, cover) =>
       "Noted: grate {town.grate_label(grate)} feeds manhole {town.cover_label(cover)}."
