@@ -78,3 +78,32 @@ test "a burst that's too far off to give clues is told of, but nothing is blamed
   expect blame_in(shift) == Blame { cover: 8, grates: [], has_pump: false }
   expect blame_in(shift_knowing_all(shift))?.grates == [8, 13, 14, 15]
 }
+
+test "the pump is blamed by way of the pipes above, but not until they've been found" {
+  // Manhole 2 runs to manhole 3. The worker pumps into 2, and walks out of sight of 3.
+  var shift = Shift.new(10)
+  for order in [Order.walk(:right), :walk(:right), :hose(1), :walk(:right), :walk(:right)] {
+    _ = shift.obey(order)
+    while not shift.is_ready() { shift.advance() }
+  }
+
+  while shift.flood.spouts[2] == 0 { shift.advance() }
+  expect shift.flood.pumped > 0 and shift.notebook.outlets[1] is none
+  expect blame_in(shift) == Blame { cover: 2, grates: [], has_pump: false }
+  expect blame_in(shift_knowing_all(shift)) is some(Blame { cover: 2, has_pump: true, .. })
+}
+
+test "the pump is blamed for the shift's last beat, though the sweep has lifted it" {
+  var shift = shift_knowing_all(Shift.new(1))
+  for order in [Order.walk(:right), :walk(:right), :pile, :pile, :pile] {
+    _ = shift.obey(order)
+    while not shift.is_ready() { shift.advance() }
+  }
+
+  while shift.beat < 1670 { shift.advance() }
+  _ = shift.obey(:hose(1))
+  while not shift.is_swept() { shift.advance() }
+  expect shift.pump is none and blame_in(shift) is some(Blame { cover: 1, has_pump: true, .. })
+  shift.advance()
+  expect blame_in(shift)?.has_pump != true
+}
