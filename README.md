@@ -37,6 +37,17 @@ In each beat the pump moves up to 30 units from its own tile into that pipe, how
 
 The town shows it as `P3` when its hose is in manhole 3, and a line on the river says what it moved in the last beat. It's `℗3` on a sandbag, where little water gets to it.
 
+## When a manhole bursts
+For as long as a manhole is spouting, the news under the town tells you whose water it is:
+
+    Manhole 3 has burst! Fed by d e g and the pump.
+
+It names the grates that took water in the last beat and send it through that manhole's pipe, directly or by way of the pipes above. It names the pump on the same terms.
+
+It only knows what's in your notebook, so it leaves out a grate or the pump until you've found its whole way to that manhole. With nothing to name, the line ends after `burst!` Go within 12 tiles of the burst for clues, and listen at the covers above it for the rest.
+
+If several are bursting, it tells of the nearest, counting columns plus rows, and a tie goes to the lower number. It takes the whole line, even in the dry spell and after the sweep. Only the news of the culvert outranks it, for 30 beats.
+
 ## The sweep
 The rain stops with about a minute left on the clock. Use that dry spell to let the stored water down, no faster than the pipes can take it.
 
@@ -56,7 +67,9 @@ The report comes when the water has stopped moving. It judges your cellars again
 - Once a storm's clock has started, you can only quit it from a pause, apart from by Ctrl-C.
 - Every pipe leads to the river, with no loops.
 - Whatever the notebook holds is true of the network. It starts each storm blank, and until the last beat it loses nothing, and gains only what can be heard at the cover where the worker is listening, or what runs into a cover that's rattling or burst within 12 tiles. So only listening, or the storm's end, gives it a pipe's flow or the culvert.
-- The screen shows no pipe, flow or culvert that you haven't found. Two games are drawn just the same if they agree on what's above ground, the pump and what it moved, the notebook, which covers rattle or burst, the totals on the panel, and the load and capacity of the pipe that you're listening to.
+- The screen shows no pipe, flow or culvert that you haven't found. Two games are drawn just the same if they agree on what's above ground, the pump, what it moved and into which manhole, which grates took water, the notebook and its latest news, which covers rattle or burst, the totals on the panel, and the load and capacity of the pipe that you're listening to.
+- The manhole that's picked for the news is the nearest one that's bursting, with a tie going to the lower number, and one is picked whenever any is. Each grate that's blamed, and the pump if it is, took water in the last beat, and the real pipes send that water through that manhole's pipe.
+- The news line is never longer than the 79 characters that the screen has for it.
 - The sandbags on the barrow and on the ground always come to four, and no doorstep refuses one.
 - An order that changes nothing takes no time.
 
@@ -65,6 +78,7 @@ The report comes when the water has stopped moving. It judges your cellars again
 - **The culvert:** that each storm has just one, how often each manhole has it, and how it and the other pipes are sized.
 - **The pump:** that each beat runs the pump that the worker set down, that a fair order isn't refused, that a park's wall stops the worker's reach, and how long each order takes. The proof and the code also share their test of what's a grate or a cover.
 - **The notebook:** how often a rattle gives a clue, that a running grate does get heard, and how distance is measured.
+- **The news of a burst:** that it leaves out nothing that the notebook could blame, how the blame is put into words, and when it takes the line from other news.
 - **The report:** the figures for the storm with nobody at work, and the verdicts below five stars.
 - **The screen and the keys:** what each key does, how fast the storm runs, that speed and pauses don't change its result, and that what's drawn is right, including how much is stored. The proof about hidden pipes stops at the 80 by 24 picture, before it's put on the terminal.
 - **The balance.** In src/balance.tests, scripted players show over 100 storms that storing the rain and letting it down lets in, on average, at most half as much as raking everything, and at most two thirds as much as never letting it down. They also show that knowing the pipes pays: the player who listens for the culvert and pumps into it lets in about 730 units, against 1,230 for guessing the manhole and 1,420 for never pumping. Even without the pump, every cellar can be kept dry in a few storms, such as 286 and 726.
@@ -77,5 +91,6 @@ The proofs don't rule out a crash or a hang. Indexes and arithmetic that the com
 | town, network, weather | The map, the hidden pipes and the rain |
 | flood | Where all the water is, and how it runs or is pumped |
 | shift, notebook, report | The worker's storm and its sweep, what they've found, and the verdict |
+| blame | Which burst the news tells of, and what's known to feed it |
 | app, view, main | Pausing and queued orders, the keys, and the terminal |
 | scene, pipe_map, panel, cards, words, palette | Drawing |
