@@ -151,6 +151,7 @@ pub fn stays_at_rest(
 
   var later = copy flood
   for _ in 0..beats {
+    // Each beat starts from the same water, pipes and rain, so it does what the first did.
     invariant is_same_water(flood, later)
       and later.network == flood.network
       and later.fallen == flood.fallen
