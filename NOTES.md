@@ -1,7 +1,7 @@
 # Notes
 
 ## Open questions
-- **Should the news of a burst name grates whose pipes I haven't found?** The ticket asked for every grate whose water goes through the manhole, but that would give pipes away, against rule 5, which it doesn't mention. So rule 5 stands: the line names a grate or the pump only if my notebook has its whole way to that manhole. Far from a burst, the line may name only some of them, or none. Naming them all would need an exception to rule 5.
+- **Should the news of a burst name grates whose pipes I haven't found?** The ticket asked for every grate whose water goes through the manhole, but that would give pipes away, against rule 5, which it doesn't mention. So rule 5 stands: the line names a grate or the pump only if my notebook has its whole way to that manhole. Far from a burst, the line may name only some of them, or none. For a worker who never leaves the starting tile, it leaves something out in about nine bursting beats in ten (storms 10 to 19). Naming them all would need an exception to rule 5.
 
 ## Rules that must always hold
 1. **No rain goes missing, and none appears.** Every whole unit that has fallen is on the streets, in the pipes, in a cellar or out to the river.
