@@ -1,5 +1,4 @@
 // Where all the rain is, and how it moves in one beat. No other module can add or move a unit.
-import arrays
 import ./network { Network }
 import ./town { CoverId, Tile }
 
@@ -256,7 +255,9 @@ pub fn Flood.signs(self) -> Signs {
 
   var strains = [Strain.quiet; town.cover_count]
   for cover in 0..town.cover_count { strains[cover] = @strain(cover) }
-  Signs { strains, running: arrays.map(@swallowed, units => units > 0), in_pipes: @pipes.sum() }
+  var running = [false; town.grate_count]
+  for grate, units in @swallowed { running[grate] = units > 0 }
+  Signs { strains, running, in_pipes: @pipes.sum() }
 }
 
 // The streets once a beat's rain has fallen on them and run downhill.
