@@ -1,0 +1,23 @@
+# Reviews
+
+## 2027-01-09, at 6b8e13d
+Two small bugs, both in what the screen says about the pump. I found none in the water, the notebook or the score.
+
+### Bugs
+1. **A refused pump order doesn't say why if another order is waiting behind it.**
+   - Input: `tmp/main --storm 2`, and Enter. Press `b`, `7` and `d` about an eighth of a second apart, so that the last two wait for the sandbag. `1`, `7` and `d`, 0.3 seconds apart, do the same.
+   - Right answer: I'm told `Manhole 7 is 26 tiles from the pump, and the hose only reaches 12.`, as I am without the `d`. NOTES.md says that a pump order that's refused says why.
+   - What it did: the line went from `You lay a sandbag…` straight to `Ridge Road.` The reason was never sent to the terminal, and the worker walked off with the pump still on the barrow.
+2. **Just after the hose is moved, the line on the river names the wrong manhole.**
+   - Input: `tmp/main --storm 2`, and Enter. Send 64 `f`s and then `dfdf1ff2p`, all at once. That pumps into manhole 1, moves the hose to 2, and pauses.
+   - Right answer: `Pumping  3 a beat into manhole 1`, which is what it shows without the `2`. NOTES.md says that the line gives what the pump moved in the last beat, and into which manhole.
+   - What it did: `Pumping  3 a beat into manhole 2`, though nothing had gone into 2. That lasts for one beat, or for as long as the game is paused.
+
+### For the owner to decide
+- **The news of a burst leaves out grates, and doesn't say that it has.** This is the open question in NOTES.md. The ticket asks for every grate, and the line names only those in the notebook. A short list reads just like a whole one, so it can send me to choke the wrong grates. In storm 64, press nothing. After beat 305 the line is `Manhole 3 has burst! Fed by d e.` Those two took 12 units, and grate f, which isn't named, sent 19. For a worker who never moves, in storms 0 to 99, the line leaves something out in 91% of bursting beats, and nearly always names nothing. For one who wanders at random, it's 55%.
+
+### What I tried
+- 2,000 storms of random orders, drawing every seventh beat, with the map on and off. There was no panic, no grate was blamed wrongly, and the line about the worker always fitted.
+- Six of the scripted players in each of storms 0 to 9,999. Every storm ended, the longest after 3,876 beats. Rules 7 and 11 hold in each thousand, and README.md's figures for storms 0 to 99 are right.
+- The built program in a terminal: a whole storm and its report, a held key (the clock keeps time), windows from 1 by 1 to 400 by 150, stray keys, Ctrl-Z and `fg`, Ctrl-C, `q` from the help page, `n` after the highest storm, bad arguments, and no terminal.
+- Sandbags on both sides of a park's wall. They can lie side by side there, though NOTES.md says that two never do. It does no harm.
