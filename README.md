@@ -57,7 +57,7 @@ The report comes when the water has stopped moving. It judges your cellars again
 
 ## What's proved
 - Every whole unit of rain that the weather has brought so far is on the streets, in the pipes, in a cellar or out to the river.
-- A manhole bursts only when its pipe is overloaded, and only the excess comes out. In every beat, a cover spouts exactly what its pipe held, plus what ran in from its own grates, the hose and the pipes above, less what it passed on and what it can hold. That water lands on the cover's own tile, and no other water comes back up.
+- A manhole bursts only when its pipe is overloaded, and only the excess comes out. A pipe's load is what it held, plus what ran in from its grates, the hose and the pipes above, less what it passed on. The excess lands on the cover's own tile, and no other water comes back up.
 - In a beat, the pump takes what the grates have left on its own tile, up to 30 units, and all of that enters its hose's pipe. The report's total is the sum of what it moved.
 - There's one pump, and only its own orders and the sweep move it. It's set down underfoot, never stands on a grate or a cover, and never has its hose more than 12 tiles away. You can't lift it or move the hose from more than a step away.
 - A cellar never drains, and holds 500 units at most. The report counts just the water in the cellars, and gives five stars exactly when there's none. Its figure for after the sweep is what your cellars have gained since then.
@@ -66,19 +66,22 @@ The report comes when the water has stopped moving. It judges your cellars again
 - The network never changes during a storm. Whatever keys are pressed, the report can't come and new pipes can't be laid until the storm has run to its last beat.
 - Once a storm's clock has started, you can only quit it from a pause, apart from by Ctrl-C.
 - Every pipe leads to the river, with no loops.
-- Whatever the notebook holds is true of the network. It starts each storm blank, and until the last beat it loses nothing, and gains only what can be heard at the cover where the worker is listening, or what runs into a cover that's rattling or burst within 12 tiles. So only listening, or the storm's end, gives it a pipe's flow or the culvert.
-- The screen shows no pipe, flow or culvert that you haven't found. Two games are drawn just the same if they agree on what's above ground, the pump, what it moved and into which manhole, which grates took water, the notebook and its latest news, which covers rattle or burst, the totals on the panel, and the load and capacity of the pipe that you're listening to.
-- The manhole that's picked for the news is the nearest one that's bursting, with a tie going to the lower number, and one is picked whenever any is. Each grate that's blamed, and the pump if it is, took water in the last beat, and the real pipes send that water through that manhole's pipe.
+- Whatever the notebook holds is true of the network. It starts each storm blank.
+- Until the storm ends, the notebook loses nothing. It gains only what you can hear at the cover where you're listening, or what runs into a cover that's rattling or burst within 12 tiles. A rattle never gives it a pipe's flow or the culvert.
+- Until the storm ends, the screen shows no pipe, flow or culvert that you haven't found. Apart from the notebook, all that it shows of the pipes is which covers rattle or burst, which grates are taking water, the totals on the panel, and how full the pipe is that you're listening to.
+- Whenever a manhole is bursting, the nearest one is picked for the news, and a tie goes to the lower number.
+- A grate or the pump is blamed only if it took water in the last beat, and the real pipes send that water through that manhole.
 - The news line is never longer than the 79 characters that the screen has for it.
-- The sandbags on the barrow and on the ground always come to four, and no doorstep refuses one.
+- The sandbags on the barrow and on the ground always come to four. While you have one left, no doorstep refuses it.
 - An order that changes nothing takes no time.
 
 ## What's only tested
 - **The water:** how hard it rains, how it runs over the streets, how much a grate takes, when a cover starts to rattle and when a cellar starts to fill. The proofs alone would allow water that never moves. It's also only tested that the water does come to rest, so that the storm ends, that pipes run downhill, that each carries something, and that each cover has its tile to itself.
+- **Distances:** that they count columns plus rows. The proofs about the hose's reach, the worker's reach, the clues and the nearest burst all take that on trust.
 - **The culvert:** that each storm has just one, how often each manhole has it, and how it and the other pipes are sized.
-- **The pump:** that each beat runs the pump that the worker set down, that a fair order isn't refused, that a park's wall stops the worker's reach, and how long each order takes. The proof and the code also share their test of what's a grate or a cover.
-- **The notebook:** how often a rattle gives a clue, that a running grate does get heard, and how distance is measured.
-- **The news of a burst:** that it leaves out nothing that the notebook could blame, how the blame is put into words, and when it takes the line from other news.
+- **The pump:** that each beat runs the pump that the worker set down, that a fair order isn't refused, that a park's wall stops the worker's reach, and how long each order takes. The proof also takes on trust which tiles are grates and covers.
+- **The notebook:** how often a rattle gives a clue, and that a running grate does get heard.
+- **The news of a burst:** that it names everything that the notebook could blame (the proofs alone would allow it to name nothing), how the blame is put into words, and when it takes the line from other news.
 - **The report:** the figures for the storm with nobody at work, and the verdicts below five stars.
 - **The screen and the keys:** what each key does, how fast the storm runs, that speed and pauses don't change its result, and that what's drawn is right, including how much is stored. The proof about hidden pipes stops at the 80 by 24 picture, before it's put on the terminal.
 - **The balance.** In src/balance.tests, scripted players show over 100 storms that storing the rain and letting it down lets in, on average, at most half as much as raking everything, and at most two thirds as much as never letting it down. They also show that knowing the pipes pays: the player who listens for the culvert and pumps into it lets in about 730 units, against 1,230 for guessing the manhole and 1,420 for never pumping. Even without the pump, every cellar can be kept dry in a few storms, such as 286 and 726.
