@@ -4,6 +4,26 @@ fn text_at(frame: Frame, column: Int, row: Int, size: Size) -> Text {
   frame.text().lines()[row].char_list()[column..column + size].map(char => "{char}").join("")
 }
 
+// Each row's characters, with their styles.
+pub type Cells = List<List<(Char, Style)>>
+
+pub fn cells_of(frame: Frame) -> Cells {
+  frame.runs().map(row => row.flat_map(run => run.text.char_list().map(char => (char, run.style))))
+}
+
+pub fn mark_on(cells: Cells, tile: Tile) -> Text {
+  (column, row) = (2 * town.column_of(tile), cells[town.row_of(tile)])
+  "{row[column].0}{row[column + 1].0}"
+}
+
+// A roof that's flashing is red for two beats in every four.
+pub fn is_flash_beat(beat: Size) -> Bool { beat % 4 < 2 }
+
+pub fn has_red_roof(cells: Cells, doorstep: Tile) -> Bool {
+  (column, row) = (2 * town.column_of(doorstep), cells[town.row_of(doorstep) - 2])
+  row[column..column + 4].all(((_, style)) => style.color == palette.alarm)
+}
+
 test "the pipe map leaves every house and street name as it was" {
   shift = shift_knowing_all(Shift.new(u32(each(0..20))))
   mapped = draw(shift, shift.flood.signs(), :all_pipes)

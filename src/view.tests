@@ -1,5 +1,6 @@
 import ./app { app_at, app_over }
 import ./network { network_of }
+import ./scene { cells_of, has_red_roof, is_flash_beat, mark_on }
 
 type Player { app: App, session: ui.Session }
 
@@ -10,10 +11,12 @@ fn Player.new(seed: u32 = 1) -> Player {
   player
 }
 
-fn Player.screen(edit self) -> Text {
+fn Player.frame(edit self) -> Frame {
   edit app = @app
-  @session.render((edit provider) => with ui.View = edit provider { show(edit app) }).text()
+  @session.render((edit provider) => with ui.View = edit provider { show(edit app) })
 }
+
+fn Player.screen(edit self) -> Text { @frame().text() }
 
 // Waits as long as this many beats take at the usual speed. No timer is shorter than half of one.
 fn Player.wait(edit self, beats: Size) {
@@ -602,4 +605,19 @@ test "a burst takes the whole line in the dry spell, and after the sweep" {
   // Left alone, d is cleared by the sweep, and so is g, which the wind had choked.
   expect waiting.app.shift.leaves[6] == 3
   expect waiting.news_after(1730) == "Manhole 3 has burst! Fed by d g."
+}
+
+test "in storm 84, the last house on Chapel Street has its warnings while its cellar fills" {
+  house = 7
+  doorstep = town.doorsteps[house]
+  var player = player_at_beat(84, 1182)
+  expect doorstep == town.tile_at(26, 7) and player.app.shift.flood.streets[doorstep] == 199
+  for beat in 1182..=1310 {
+    player.skip_to(beat)
+    cells = cells_of(player.frame())
+    expect mark_on(cells, doorstep) == if beat == 1182 { "~~" } else { "≈≈" }
+    expect has_red_roof(cells, doorstep) == (beat > 1182 and is_flash_beat(beat))
+  }
+
+  expect player.app.shift.flood.cellars[house] == 124
 }
