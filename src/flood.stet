@@ -50,6 +50,13 @@ pub type Flood {
   claim every units in @cellars { units <= 500 }
   claim every method { none_drained(old @cellars, @cellars) }
 
+  // Water never gets into a cellar without leaving that house in danger, which the screen warns of.
+  claim every method {
+    every house in 0..town.house_count {
+      if @cellars[house] > (old @cellars)[house] { @endangers(town.doorsteps[house]) }
+    }
+  }
+
   claim every method { @network == old @network }
 
 pub spec fn none_drained(earlier: ByHouse, later: ByHouse) -> Bool {
@@ -228,6 +235,11 @@ pub fn Flood.stored(self) -> Units {
 }
 
 pub fn Flood.dry_cellars(self) -> Size { @cellars.count(units => units == 0) }
+
+// Whether this tile is a doorstep whose water may be getting into the cellar.
+pub fn Flood.endangers(self, tile: Tile) -> Bool {
+  @streets[tile] > sill_height and town.doorsteps.has(tile)
+}
 
 // How hard a pipe is working, as its cover shows.
 pub type Strain = quiet | rattling | bursting
@@ -430,6 +442,10 @@ fn seep(edit streets: ByTile, edit cellars: ByHouse) {
   claim none_drained(old cellars, cellars)
   claim every house in 0..town.house_count {
     cellars[house] <= max((old cellars)[house], cellar_capacity)
+  }
+
+  claim every house in 0..town.house_count {
+    if cellars[house] > (old cellars)[house] { streets[town.doorsteps[house]] >= sill_height }
   }
 
   for house in 0..town.house_count {

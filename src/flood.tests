@@ -26,6 +26,13 @@ pub fn flood_soaked(flood: Flood, units: Units) -> Flood {
   Flood { ..flood, cellars, fallen: flood.fallen + units * town.house_count }
 }
 
+// The same water, with this much more on every open tile.
+pub fn flood_deepened(flood: Flood, units: Units) -> Flood {
+  var streets = copy flood.streets
+  for tile in town.open_tiles { streets[tile] += units }
+  Flood { ..flood, streets, fallen: flood.fallen + units * town.open_tiles.size }
+}
+
 const all_clear: ByGrate = [40; town.grate_count]
 const all_choked: ByGrate = [0; town.grate_count]
 

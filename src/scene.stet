@@ -154,7 +154,7 @@ pub fn hides_pipes(column: Int, row: Int) -> Bool {
 // The roof flashes while water gets in.
 fn draw_house(edit frame: Frame, shift: Shift, house: Size) {
   doorstep = town.doorsteps[house]
-  is_flooding = shift.flood.streets[doorstep] > flood.sill_height
+  is_flooding = shift.flood.endangers(doorstep)
   roof = if is_flooding and shift.beat % 4 < 2 { palette.alarm } else { palette.roof }
   put(edit frame, doorstep - 2 * town.width, "▟██▙", ink(roof, palette.garden))
   put(edit frame, doorstep - town.width, "▐∩□▌", ink(palette.plaster, palette.garden))

@@ -1,4 +1,4 @@
-import ./shift { shift_knowing_all, shift_soaked }
+import ./shift { Order, shift_deepened, shift_knowing_all, shift_soaked }
 
 fn text_at(frame: Frame, column: Int, row: Int, size: Size) -> Text {
   frame.text().lines()[row].char_list()[column..column + size].map(char => "{char}").join("")
@@ -68,4 +68,46 @@ test "every gate shows all through a storm, however deep the water on it" {
   }
 
   expect deepest > pond_depth
+}
+
+fn is_stood_on(shift: Shift, tile: Tile) -> Bool {
+  shift.worker == tile or shift.sandbags.has(tile) or shift.pump?.tile == tile
+}
+
+test "however a storm is played, a house has its warnings in each beat that its cellar gains" (
+  seed: u32,
+  orders: List<Order>,
+) {
+  set_time_limit(120s)
+  var shift = shift_knowing_all(Shift.new(seed))
+  while not shift.is_over() {
+    before = copy shift.flood.cellars
+    shift.advance()
+    if shift.is_ready() and not orders.is_empty() {
+      _ = shift.obey(orders[shift.beat % orders.size])
+    }
+
+    if shift.flood.cellars == before { continue }
+    cells = cells_of(draw(shift, shift.flood.signs(), Overlay.all[shift.beat % 3]))
+    for house, doorstep in town.doorsteps {
+      if shift.flood.cellars[house] == before[house] { continue }
+      expect mark_on(cells, doorstep) == "≈≈" or is_stood_on(shift, doorstep)
+      expect has_red_roof(cells, doorstep) == is_flash_beat(shift.beat)
+    }
+  }
+}
+
+test "a house has both warnings from 200 units up, whatever its cellar holds or is drawn nearby" {
+  (depth, in_cellars) = (each(0, 199, 200, 201, 5000), each(0, 500))
+  for seed in 0..10 {
+    shift = shift_deepened(shift_soaked(shift_knowing_all(Shift.new(u32(seed))), in_cellars), depth)
+    signs = flood.Signs { ..shift.flood.signs(), strains: [:bursting; town.cover_count] }
+    for overlay in Overlay.all {
+      cells = cells_of(draw(shift, signs, overlay))
+      for doorstep in town.doorsteps {
+        expect mark_on(cells, doorstep).count("≈") == if depth >= 200 { 2 } else { 0 }
+        expect has_red_roof(cells, doorstep) == (depth >= 200)
+      }
+    }
+  }
 }

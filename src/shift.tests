@@ -29,6 +29,11 @@ pub fn shift_soaked(shift: Shift, units: flood.Units) -> Shift {
   Shift { ..shift, flood: flood.flood_soaked(shift.flood, units) }
 }
 
+// The same moment of a storm, with this much more on every open tile.
+pub fn shift_deepened(shift: Shift, units: flood.Units) -> Shift {
+  Shift { ..shift, flood: flood.flood_deepened(shift.flood, units) }
+}
+
 // Whether 1,000 more beats of the water's rules would each leave all of it where it is.
 pub fn stays_put(shift: Shift) -> Bool {
   var later = copy shift.flood
