@@ -17,8 +17,9 @@
 11. **Knowing the pipes pays.** On average, listening for the culvert and pumping into it lets in at most three quarters as much as guessing the manhole, and at most two thirds as much as never pumping.
 12. **The news never blames a grate or the pump wrongly.** Whatever it names took water in the last beat, and sends it through the burst manhole's pipe.
 13. **The news line always fits the screen.**
+14. **Water never gets into a cellar without that house's warnings.** Its doorstep shows `≈≈`, and its roof flashes, exactly while the water there is level with the sill (200 units) or higher, even if the cellar is full. Only the worker, a sandbag or the pump may cover the doorstep.
 
-Rules 1 to 6, 9, 10, 12 and 13 hold through the dry spell and the sweep as well.
+Rules 1 to 6, 9, 10 and 12 to 14 hold through the dry spell and the sweep as well.
 
 ## Other rules
 - The town and the rain are the same in every storm. The storm's number decides the pipes, the culvert and where leaves fall, and nothing that the worker does changes any of them.
@@ -36,13 +37,13 @@ Rules 1 to 6, 9, 10, 12 and 13 hold through the dry spell and the sweep as well.
 - Grass soaks up nothing. Parks and parking lots count as streets.
 - The storm runs in real time, at ten times the usual speed after the sweep, and neither speed nor pausing changes its result. It waits during a pause, on the help page, and while the window is too small.
 - The worker reaches grates, covers, sandbags and the pump from one step away, but not over a park's wall.
-- Wading through water that's deep enough to get in at a door takes twice as long as walking.
+- Wading through more than 200 units of water takes twice as long as walking. That's also where a street shows `≈≈`, away from the doorsteps.
 - A turn that misses a lane or a gate by one tile steps toward it.
 - Up to three orders wait while the worker is busy, and any more are dropped. So is a step that would wait right behind one in the same direction, since it can't be told from a held key.
 - Listening goes on until the worker is told to do something else, and another Space takes no time. A grate that's choked or dry can't be heard.
 - A rattling or burst cover within 12 tiles gives away one thing that runs into it about every six beats, even after the sweep.
 - `b` lifts a sandbag that's within reach rather than lay another, so two never lie side by side.
-- No pipe line hides a house or a street's name, no spray hides a cellar's level, and no water hides a gate.
+- No pipe line hides a house, its doorstep's `≈≈` or a street's name, no spray hides a cellar's level, and no water hides a gate.
 - A sandbag can't go on a grate or a cover, and water that's deep enough runs over one.
 - Setting the pump down or moving its hose takes 6 beats, and lifting it takes 3. Like any order, each takes effect as it begins.
 - The hose reaches 12 tiles from the pump, wherever the worker stands, counting columns plus rows, over walls and gardens.

@@ -25,6 +25,7 @@ It needs a UTF-8 terminal of at least 80 by 24, and looks best with 256 colors.
 - Use the opening drizzle to listen at covers. Later, a rattling cover gives clues to anyone nearby.
 - Listening notes a pipe's flow, which is the units that it carries in a beat. Beside a grate you're told the most that it takes in a beat: 40 when it's clear, and 18, 7 and 0 as the leaves pile up.
 - Grates in the dips have houses beside them, and need raking. On a slope, water runs past a choked grate.
+- A house is in danger once the water on its doorstep is level with the sill, at 200 units. The doorstep then shows `≈≈`, and the roof flashes.
 - A sandbag in a lane, just below a gate (`==`), turns the water into that park or parking lot. Choke its drain to hold the water, and open it a little between cloudbursts.
 - A sandbag on a doorstep shields that one cellar, until the water is deep enough to run over it. It also dams the street, which can flood someone else.
 

@@ -45,7 +45,7 @@ fn legend() -> List<(Text, Style, Text)> {
     (scene.gate, ink(palette.chalk, palette.concrete), "the gate of a park or a parking lot"),
     (scene.sandbag, ink(palette.mulch, palette.sand), "a sandbag"),
     ("P1", scene.pump_style, "the pump, with its hose in manhole 1"),
-    ("≈≈", ink(palette.foam, palette.deep), "too deep for doors, or a full park"),
+    (scene.deep_water, scene.deep_water_style, "too deep for doors, or a full park"),
   ]
 }
 

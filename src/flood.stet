@@ -236,9 +236,10 @@ pub fn Flood.stored(self) -> Units {
 
 pub fn Flood.dry_cellars(self) -> Size { @cellars.count(units => units == 0) }
 
-// Whether this tile is a doorstep whose water may be getting into the cellar.
+// Whether this tile is a doorstep whose water may be getting into the cellar. Level with the sill
+// counts, because that's where a cellar leaves the water when it takes all that's over.
 pub fn Flood.endangers(self, tile: Tile) -> Bool {
-  @streets[tile] > sill_height and town.doorsteps.has(tile)
+  @streets[tile] >= sill_height and town.doorsteps.has(tile)
 }
 
 // How hard a pipe is working, as its cover shows.

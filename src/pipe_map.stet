@@ -1,8 +1,8 @@
 // Draws the pipes that the worker knows over the town, as dotted lines with arrows on them.
 import extra/tui { Color, Frame }
-import ./notebook { Notebook }
 import ./palette { ink }
 import ./scene
+import ./shift { Shift }
 import ./town { CoverId, GrateId, Tile }
 
 // The lines are made of braille characters, each of which has 2 dots across and 4 down.
@@ -16,43 +16,43 @@ const dots_per_arrow = 3 * dots_per_tile
 data Cell { dots: u32 = 0, arrow: Char? = none, color: Color }
 type Sketch = Map<(Int, Int), Cell>
 
-pub fn draw_all(edit frame: Frame, notebook: Notebook) {
+pub fn draw_all(edit frame: Frame, shift: Shift) {
   var sketch = Sketch()
-  for grate in 0..town.grate_count { add_feed(edit sketch, notebook, grate) }
-  for cover in 0..town.cover_count { add_pipe(edit sketch, notebook, cover) }
+  for grate in 0..town.grate_count { add_feed(edit sketch, shift, grate) }
+  for cover in 0..town.cover_count { add_pipe(edit sketch, shift, cover) }
   paint(edit frame, sketch)
 }
 
 // Where this grate's water goes, as far as the worker knows.
-pub fn draw_route(edit frame: Frame, notebook: Notebook, grate: GrateId) {
-  first = notebook.feeds[grate] else return
+pub fn draw_route(edit frame: Frame, shift: Shift, grate: GrateId) {
+  first = shift.notebook.feeds[grate] else return
   var sketch = Sketch()
-  add_feed(edit sketch, notebook, grate)
-  for cover in notebook.route_from(first) { add_pipe(edit sketch, notebook, cover) }
+  add_feed(edit sketch, shift, grate)
+  for cover in shift.notebook.route_from(first) { add_pipe(edit sketch, shift, cover) }
   paint(edit frame, sketch)
 }
 
-fn add_feed(edit sketch: Sketch, notebook: Notebook, grate: GrateId) {
-  cover = notebook.feeds[grate] else return
-  add_line(edit sketch, town.grates[grate].tile, town.covers[cover], palette.chalk)
+fn add_feed(edit sketch: Sketch, shift: Shift, grate: GrateId) {
+  cover = shift.notebook.feeds[grate] else return
+  add_line(edit sketch, shift, town.grates[grate].tile, town.covers[cover], palette.chalk)
 }
 
-fn add_pipe(edit sketch: Sketch, notebook: Notebook, cover: CoverId) {
+fn add_pipe(edit sketch: Sketch, shift: Shift, cover: CoverId) {
   start = town.covers[cover]
-  end = match notebook.outlets[cover] {
+  end = match shift.notebook.outlets[cover] {
     none => return
     some(:river) => town.tile_at(town.column_of(start), town.height - 1)
     some(:cover(next)) => town.covers[next]
   }
 
-  add_line(edit sketch, start, end, palette.pipe)
+  add_line(edit sketch, shift, start, end, palette.pipe)
 }
 
 fn center_dot(tile: Tile) -> (Int, Int) {
   (town.column_of(tile) * dots_per_tile + 1, town.row_of(tile) * dots_per_tile + 2)
 }
 
-fn add_line(edit sketch: Sketch, from: Tile, to: Tile, color: Color) {
+fn add_line(edit sketch: Sketch, shift: Shift, from: Tile, to: Tile, color: Color) {
   (from_x, from_y) = center_dot(from)
   (to_x, to_y) = center_dot(to)
   steps = max((to_x - from_x).abs(), (to_y - from_y).abs())
@@ -66,7 +66,7 @@ fn add_line(edit sketch: Sketch, from: Tile, to: Tile, color: Color) {
     cell.dots |= dot_bits[y % 4][x % 2]
     if cell.arrow is not none { continue }
     cell.color = color
-    if step >= arrow_due and not scene.hides_pipes(x / 2, y / 4) {
+    if step >= arrow_due and not scene.hides_pipes(shift, x / 2, y / 4) {
       cell.arrow = arrow_along(to_x - from_x, to_y - from_y)
       arrow_due = step + dots_per_arrow
     }

@@ -1,6 +1,6 @@
 import ./network { Network }
 import ./scene
-import ./shift { Shift, shift_knowing_all }
+import ./shift { Shift, shift_deepened, shift_knowing_all }
 
 // A column and a row of tiles.
 type Point = (F64, F64)
@@ -49,19 +49,21 @@ fn lies_along(points: [Point], others: [Point]) -> Bool {
 fn blank_town() -> Frame { palette.blank_frame(2 * town.width, town.height) }
 
 test "a grate's dotted line follows its water all the way to the river, and goes nowhere else" {
-  network = Shift.new(u32(each(0..4))).flood.network
+  shift = shift_knowing_all(Shift.new(u32(each(0..4))))
+  network = shift.flood.network
   for grate in 0..town.grate_count {
     var frame = blank_town()
-    draw_route(edit frame, Notebook.complete(network), grate)
+    draw_route(edit frame, shift, grate)
     (drawn, route) = (dotted_points(frame), true_route(network, grate))
     expect lies_along(route, drawn) and lies_along(drawn, route)
   }
 }
 
 test "the whole map has every grate's route, and nothing else" {
-  network = Shift.new(u32(each(0..4))).flood.network
+  shift = shift_knowing_all(Shift.new(u32(each(0..4))))
+  network = shift.flood.network
   var frame = blank_town(), routes = List<Point>()
-  draw_all(edit frame, Notebook.complete(network))
+  draw_all(edit frame, shift)
   for grate in 0..town.grate_count { routes.append(true_route(network, grate)) }
   drawn = dotted_points(frame)
   expect lies_along(routes, drawn) and lies_along(drawn, routes)
@@ -95,8 +97,10 @@ fn has_arrow(rows: [List<Char>], from: Tile, to: Tile) -> Bool {
 }
 
 test "over the whole town, every line has an arrow that shows which way it runs" {
+  // In the flooded town, every doorstep's warning is drawn over the lines.
+  depth = each(0, 200)
   for seed in 0..300 {
-    shift = shift_knowing_all(Shift.new(u32(seed)))
+    shift = shift_deepened(shift_knowing_all(Shift.new(u32(seed))), depth)
     town_text = scene.draw(shift, shift.flood.signs(), :all_pipes).text()
     rows = town_text.lines().map(line => line.pad_end(2 * town.width).char_list())
     for grate, cover in shift.flood.network.feeds {

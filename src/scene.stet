@@ -12,6 +12,8 @@ pub const rows = town.height
 
 pub const gate = "=="
 pub const sandbag = "()"
+pub const deep_water = "≈≈"
+pub const deep_water_style = ink(palette.foam, palette.deep)
 pub const pump_style = ink(palette.night, palette.foam, bold: true)
 
 // Which of the known pipes are drawn. The route is that of the grate that the worker is at.
@@ -21,9 +23,9 @@ pub fn draw(shift: Shift, signs: flood.Signs, overlay: Overlay) -> Frame {
   var frame = Frame.new((columns, rows))
   for tile in 0..town.tile_count { draw_tile(edit frame, shift, tile) }
   if overlay == :all_pipes {
-    pipe_map.draw_all(edit frame, shift.notebook)
+    pipe_map.draw_all(edit frame, shift)
   } else if overlay == :route and shift.grate_in_reach() is some(grate) {
-    pipe_map.draw_route(edit frame, shift.notebook, grate)
+    pipe_map.draw_route(edit frame, shift, grate)
   }
 
   // The pipes pass under the names and the houses, and not even a cover's spray hides a cellar.
@@ -72,7 +74,7 @@ fn pond_look(shift: Shift, tile: Tile) -> (Str, Style) {
   depth = shift.flood.streets[tile]
   ripples = (speckle(tile) + shift.beat / 3) % 2 == 0
   too_deep = if town.terrain[tile].is_basin() { nearly_full_basin } else { flood.sill_height }
-  if depth > too_deep { return ("≈≈", ink(palette.foam, palette.deep)) }
+  if depth > too_deep { return (deep_water, deep_water_style) }
   if depth > too_deep / 2 { return ("~~", ink(palette.foam, palette.pond)) }
   (if ripples { "~ " } else { " ~" }, ink(palette.stream, palette.shallow))
 }
@@ -140,9 +142,10 @@ fn draw_street_names(edit frame: Frame) {
   }
 }
 
-// Whether a house, a grate, a cover or a street's name is drawn over this cell.
-pub fn hides_pipes(column: Int, row: Int) -> Bool {
+// Whether a house or its warning, a grate, a cover or a street's name is drawn over this cell.
+pub fn hides_pipes(shift: Shift, column: Int, row: Int) -> Bool {
   tile = town.tile_at(column / 2, row)
+  if shift.flood.endangers(tile) { return true }
   if town.terrain[tile] is :roof | :door | :window or town.is_ironwork(tile) { return true }
   for terrace, (start, name_row) in name_places {
     if row == name_row and start <= column < start + town.street_names[terrace].size { return true }
@@ -151,11 +154,12 @@ pub fn hides_pipes(column: Int, row: Int) -> Bool {
   false
 }
 
-// The roof flashes while water gets in.
+// A house that's in danger has two warnings: deep water on its doorstep, and a flashing roof.
 fn draw_house(edit frame: Frame, shift: Shift, house: Size) {
   doorstep = town.doorsteps[house]
-  is_flooding = shift.flood.endangers(doorstep)
-  roof = if is_flooding and shift.beat % 4 < 2 { palette.alarm } else { palette.roof }
+  is_in_danger = shift.flood.endangers(doorstep)
+  if is_in_danger { put(edit frame, doorstep, deep_water, deep_water_style) }
+  roof = if is_in_danger and shift.beat % 4 < 2 { palette.alarm } else { palette.roof }
   put(edit frame, doorstep - 2 * town.width, "▟██▙", ink(roof, palette.garden))
   put(edit frame, doorstep - town.width, "▐∩□▌", ink(palette.plaster, palette.garden))
 }
