@@ -1,3 +1,4 @@
+import ./palette { invisible_marks }
 import ./shift { Order, shift_deepened, shift_knowing_all, shift_soaked }
 
 fn text_at(frame: Frame, column: Int, row: Int, size: Size) -> Text {
@@ -110,4 +111,17 @@ test "a house has both warnings from 200 units up, whatever its cellar holds or 
       }
     }
   }
+}
+
+test "every mark in the town can be seen, at every depth of water and under the pipe map" {
+  for depth in 0..=nearly_full_basin + 1 {
+    shift = shift_deepened(shift_knowing_all(Shift.new(u32(depth))), depth)
+    for overlay in [Overlay.no_pipes, :all_pipes] {
+      expect invisible_marks(draw(shift, shift.flood.signs(), overlay)) == []
+    }
+  }
+}
+
+test "a roof's flash can be seen with 16 colors" {
+  expect palette.is_visible(ink(palette.alarm, palette.roof))
 }

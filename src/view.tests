@@ -1,5 +1,6 @@
 import ./app { app_at, app_over }
 import ./network { network_of }
+import ./palette { invisible_marks }
 import ./scene { cells_of, has_red_roof, is_flash_beat, mark_on }
 
 type Player { app: App, session: ui.Session }
@@ -620,4 +621,30 @@ test "in storm 84, the last house on Chapel Street has its warnings while its ce
   }
 
   expect player.app.shift.flood.cellars[house] == 124
+}
+
+test "every mark can be seen, from the briefing to the report, whatever keys are pressed" (
+  seed: u32,
+  choices: List<u8>,
+) {
+  set_time_limit(120s)
+  var player = Player { app: App.new(seed), session: ui.Session.new((80, 24)) }
+  expect invisible_marks(player.frame()) == []
+  player.session.send_keys("\r")
+  keys = "wasdwasd  lbm0123p?"
+  var turn = 0
+  while not player.app.shift.is_over() {
+    if not choices.is_empty() {
+      player.session.send_keys("{Char(keys[choices[turn % choices.size] % keys.size])}")
+    }
+
+    expect invisible_marks(player.frame()) == []
+    player.app.resume()
+    for _ in 0..5 { player.app.hurry() }
+    turn += 1
+  }
+
+  expect invisible_marks(player.frame()) == []
+  player.press("m")
+  expect invisible_marks(player.frame()) == []
 }
