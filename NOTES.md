@@ -18,8 +18,9 @@
 12. **The news never blames a grate or the pump wrongly.** Whatever it names took water in the last beat, and sends it through the burst manhole's pipe.
 13. **The news line always fits the screen.**
 14. **Water never gets into a cellar without that house's warnings.** Its doorstep shows `≈≈`, and its roof flashes, exactly while the water there is level with the sill (200 units) or higher, even if the cellar is full. Only the worker, a sandbag or the pump may cover the doorstep.
+15. **No mark is drawn in its own background's color,** with 16 colors or 256.
 
-Rules 1 to 6, 9, 10 and 12 to 14 hold through the dry spell and the sweep as well.
+Rules 1 to 6, 9, 10 and 12 to 15 hold through the dry spell and the sweep as well.
 
 ## Other rules
 - The town and the rain are the same in every storm. The storm's number decides the pipes, the culvert and where leaves fall, and nothing that the worker does changes any of them.

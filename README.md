@@ -6,7 +6,7 @@ A full-screen terminal game. You're a hillside town's only street worker, a clou
     tmp/main              # a random storm
     tmp/main --storm 5    # the same pipes and leaves each time
 
-It needs a UTF-8 terminal of at least 80 by 24, and looks best with 256 colors.
+It needs a UTF-8 terminal of at least 80 by 24, and looks best with 256 colors, though every mark can be seen with 16.
 
 ## Playing
 | Key | What it does |

@@ -1,5 +1,6 @@
 // The game's colors, from the 256 that nearly every terminal has. Each thing also has a shape of
-// its own, so the game can be played with no color.
+// its own, so the game can be played with no color. A terminal with 16 colors is sent the nearest
+// of those, so a mark's shade has to be far enough from its background's to stay apart.
 import extra/tui { Color, Frame, Style }
 
 pub const night: Color = :numbered(233)
@@ -7,15 +8,16 @@ pub const garden: Color = :numbered(234)
 pub const asphalt: Color = :numbered(239)
 pub const concrete: Color = :numbered(237)
 pub const grass: Color = :numbered(22)
-pub const sprout: Color = :numbered(71)
+pub const sprout: Color = :numbered(77)
 pub const faint: Color = :numbered(245)
+pub const road_paint: Color = :numbered(248)
 pub const chalk: Color = :numbered(253)
 pub const white: Color = :numbered(231)
 pub const roof: Color = :numbered(95)
 pub const plaster: Color = :numbered(180)
 pub const leaf: Color = :numbered(208)
 pub const mulch: Color = :numbered(52)
-pub const sand: Color = :numbered(223)
+pub const sand: Color = :numbered(187)
 pub const pipe: Color = :numbered(213)
 pub const vest: Color = :numbered(118)
 pub const stream: Color = :numbered(75)

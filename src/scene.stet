@@ -89,7 +89,7 @@ fn stream_look(shift: Shift, tile: Tile, direction: Direction) -> (Str, Style) {
 
 fn dry_look(shift: Shift, tile: Tile) -> (Str, Style) {
   match town.terrain[tile] {
-    :street | :lane => (slope(tile).map(arrow) else "  ", ink(palette.faint, palette.asphalt))
+    :street | :lane => (slope(tile).map(arrow) else "  ", ink(palette.road_paint, palette.asphalt))
     :park => (if speckle(tile) % 3 == 0 { "\" " } else { " ." }, ink(palette.sprout, palette.grass))
     :lot => ("╷ ", ink(palette.faint, palette.concrete))
     :gate => (gate, ink(palette.chalk, palette.concrete))
