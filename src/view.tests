@@ -648,3 +648,14 @@ test "every mark can be seen, from the briefing to the report, whatever keys are
   player.press("m")
   expect invisible_marks(player.frame()) == []
 }
+
+test "the news says 'at least', whether or not it leaves a grate out" {
+  (seed, beat, line) = each(
+    (u32(64), 305, "Manhole 3 burst! Fed by at least d e."),
+    (2, 320, "Manhole 3 burst! Fed by at least d e g."),
+    (37, 1300, "Manhole 5 burst!"),
+  )
+
+  var player = Player.new(seed)
+  expect player.news_after(beat) == line
+}
