@@ -1,5 +1,6 @@
 // Which burst the news tells of, and whose water the worker knows to be feeding it.
 import ./flood { Signs }
+import ./network { Network }
 import ./shift { Shift }
 import ./town { CoverId, GrateId, Tile }
 
@@ -30,6 +31,18 @@ pub fn for_nearest_burst(shift: Shift, signs: Signs) -> Blame? {
           and shift.flood.pumped_into is some(hose)
           and network.leads(hose, blame.cover)
       }
+  }
+
+  // The notebook alone shows as much: it's so of any pipes that agree with the notebook.
+  claim if result is some(blame) {
+    every network: Network {
+      if shift.notebook.is_true_of(network) {
+        (every grate in blame.grates { network.leads(network.feeds[grate], blame.cover) })
+          and if blame.has_pump {
+            shift.flood.pumped_into is some(hose) and network.leads(hose, blame.cover)
+          }
+      }
+    }
   }
 
   claim if result is some(blame) { blame.grates.size <= town.grate_count }

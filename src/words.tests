@@ -1,4 +1,4 @@
-import ./shift { shift_knowing_all, shift_noting, shift_under }
+import ./shift { Order, shift_knowing_all, shift_noting, shift_under }
 
 test "the news names grates and covers as the map does" {
   expect describe_finding(:feed(15, 8)) == "Noted: grate p feeds manhole 9."
@@ -18,6 +18,33 @@ test "the news of a burst names grates, the pump, both or neither, and fits with
   line = describe_burst(Blame { cover: 8, grates, has_pump: true })
   expect line == "Manhole 9 has burst! Fed by a b c d e f g h i j k l m n o p and the pump."
   expect line.char_count() < 80
+}
+
+test "the news never reads as a whole list of what feeds a burst, whatever has been found" (
+  seed: u32,
+  orders: List<Order>,
+) {
+  set_time_limit(120s)
+  var played = Shift.new(seed)
+  while not played.is_over() {
+    played.advance()
+    if played.is_ready() and not orders.is_empty() {
+      _ = played.obey(orders[played.beat % orders.size])
+    }
+
+    if played.has_culvert_news() or played.flood.spouts.sum() == 0 { continue }
+    for shift in [played, shift_knowing_all(played)] {
+      burst = blame.for_nearest_burst(shift, shift.flood.signs()) else panic("no burst is told of")
+      line = news(shift, shift.flood.signs())
+      (headline, list) = line.cut_text(" Fed by at least ")
+      expect headline == "Manhole {burst.cover + 1} burst!"
+
+      named = (list else "").trim_suffix(".").words().filter(word => word != "and").join(" ")
+      var blamed = burst.grates.map(town.grate_label)
+      if burst.has_pump { blamed.push("the pump") }
+      expect named == blamed.join(" ") and (list is none) == blamed.is_empty()
+    }
+  }
 }
 
 test "a pipe sounds half full or more when it rattles, and full when it bursts" {
