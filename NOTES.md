@@ -1,7 +1,7 @@
 # Notes
 
 ## Open questions
-- **Should the news of a burst name grates whose pipes I haven't found?** The ticket asked for every grate whose water goes through the manhole, but that would give pipes away, against rule 5, which it doesn't mention. So rule 5 stands: the line names a grate or the pump only if my notebook has its whole way to that manhole. Far from a burst, the line may name only some of them, or none. For a worker who never leaves the starting tile, it leaves something out in about nine bursting beats in ten (storms 10 to 19). Naming them all would need an exception to rule 5.
+None.
 
 ## Rules that must always hold
 1. **No rain goes missing, and none appears.** Every whole unit that has fallen is on the streets, in the pipes, in a cellar or out to the river.
@@ -19,8 +19,9 @@
 13. **The news line always fits the screen.**
 14. **Water never gets into a cellar without that house's warnings.** Its doorstep shows `≈≈`, and its roof flashes, exactly while the water there is level with the sill (200 units) or higher, even if the cellar is full. Only the worker, a sandbag or the pump may cover the doorstep.
 15. **No mark is drawn in its own background's color,** with 16 colors or 256.
+16. **The news names only what my notebook can trace** the whole way to the burst manhole. It says `at least`, whether or not anything is left out.
 
-Rules 1 to 6, 9, 10 and 12 to 15 hold through the dry spell and the sweep as well.
+Rules 1 to 6, 9, 10 and 12 to 16 hold through the dry spell and the sweep as well.
 
 ## Other rules
 - The town and the rain are the same in every storm. The storm's number decides the pipes, the culvert and where leaves fall, and nothing that the worker does changes any of them.

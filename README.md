@@ -39,13 +39,13 @@ In each beat the pump moves up to 30 units from its own tile into that pipe, how
 The town shows it as `P3` when its hose is in manhole 3, and a line on the river says what it moved in the last beat. It's `℗3` on a sandbag, where little water gets to it.
 
 ## When a manhole bursts
-For as long as a manhole is spouting, the news under the town tells you whose water it is:
+For as long as a manhole is spouting, the news under the town tells you whose water it is, as far as you know:
 
-    Manhole 3 has burst! Fed by d e g and the pump.
+    Manhole 3 burst! Fed by at least d e g and the pump.
 
 It names the grates that took water in the last beat and send it through that manhole's pipe, directly or by way of the pipes above. It names the pump on the same terms.
 
-It only knows what's in your notebook, so it leaves out a grate or the pump until you've found its whole way to that manhole. With nothing to name, the line ends after `burst!` Go within 12 tiles of the burst for clues, and listen at the covers above it for the rest.
+It only knows what's in your notebook, so it leaves out a grate or the pump until you've found its whole way to that manhole. It says `at least` whether or not it has left anything out. With no grate it's `Fed by at least the pump.` With nothing to name, the line ends after `burst!` Go within 12 tiles of the burst for clues, and listen at the covers above it for the rest.
 
 If several are bursting, it tells of the nearest, counting columns plus rows, and a tie goes to the lower number. It takes the whole line, even in the dry spell and after the sweep. Only the news of the culvert outranks it, for 30 beats.
 
@@ -71,7 +71,7 @@ The report comes when the water has stopped moving. It judges your cellars again
 - Until the storm ends, the notebook loses nothing. It gains only what you can hear at the cover where you're listening, or what runs into a cover that's rattling or burst within 12 tiles. A rattle never gives it a pipe's flow or the culvert.
 - Until the storm ends, the screen shows no pipe, flow or culvert that you haven't found. Apart from the notebook, all that it shows of the pipes is which covers rattle or burst, which grates are taking water, the totals on the panel, and how full the pipe is that you're listening to.
 - Whenever a manhole is bursting, the nearest one is picked for the news, and a tie goes to the lower number.
-- A grate or the pump is blamed only if it took water in the last beat, and the real pipes send that water through that manhole.
+- A grate or the pump is blamed only if it took water in the last beat, and the real pipes send that water through that manhole. So would any other pipes that agree with your notebook.
 - The news line is never longer than the 79 characters that the screen has for it.
 - The sandbags on the barrow and on the ground always come to four. While you have one left, no doorstep refuses it.
 - An order that changes nothing takes no time.

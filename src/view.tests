@@ -526,7 +526,7 @@ const to_orchard_drain = "aaaasaaaass"
 test "the news tells of a burst for as long as it lasts, and then goes back to the last finding" {
   var player = Player.new(2)
   expect player.news_after(317) == "Noted: grate g feeds manhole 3."
-  expect player.news_after(318) == "Manhole 3 has burst! Fed by d e g."
+  expect player.news_after(318) == "Manhole 3 burst! Fed by at least d e g."
   expect player.news_after(419) == "Noted: grate g feeds manhole 3."
 }
 
@@ -534,14 +534,14 @@ test "a grate that's been choked is no longer blamed" {
   var player = player_at_beat(2, 320)
   player.hasten(to_orchard_drain + "lll")
   expect player.app.shift.worker == town.grates[3].tile - town.width
-  expect player.news_after(337) == "Manhole 3 has burst! Fed by e g."
+  expect player.news_after(337) == "Manhole 3 burst! Fed by at least e g."
 }
 
 test "the pump is blamed only if it moves water, and that goes through the burst pipe" {
   (keys, beat, line) = each(
-    (to_orchard_drain + "3", 332, "Manhole 3 has burst! Fed by d e g and the pump."),
-    (to_orchard_drain + "1", 332, "Manhole 3 has burst! Fed by d e g."),
-    ("3", 326, "Manhole 3 has burst! Fed by d e g."),
+    (to_orchard_drain + "3", 332, "Manhole 3 burst! Fed by at least d e g and the pump."),
+    (to_orchard_drain + "1", 332, "Manhole 3 burst! Fed by at least d e g."),
+    ("3", 326, "Manhole 3 burst! Fed by at least d e g."),
   )
 
   var player = player_at_beat(2, 320)
@@ -557,28 +557,28 @@ test "moving the hose or lifting the pump shifts the blame only once a beat has 
   expect player.app.shift.beat == 337
   for (beat, is_blamed) in [(337, was_blamed), (338, not was_blamed)] {
     ending = if is_blamed { " and the pump." } else { "." }
-    expect player.news_after(beat) == "Manhole 3 has burst! Fed by d e g{ending}"
+    expect player.news_after(beat) == "Manhole 3 burst! Fed by at least d e g{ending}"
   }
 }
 
 test "a grate is blamed by way of the pipes above, and the nearer of two bursts is told of" {
   var player = Player.new(10)
-  expect player.news_after(720) == "Manhole 3 has burst! Fed by b f."
-  expect player.news_after(750) == "Manhole 2 has burst! Fed by b."
+  expect player.news_after(720) == "Manhole 3 burst! Fed by at least b f."
+  expect player.news_after(750) == "Manhole 2 burst! Fed by at least b."
   expect player.app.shift.flood.strain(2) == :bursting
 }
 
 test "of two bursts that are as near, the news tells of the lower number" {
   var player = player_at_beat(12, 750)
   player.hasten("aaaass")
-  expect player.news_after(756) == "Manhole 1 has burst! Fed by b."
+  expect player.news_after(756) == "Manhole 1 burst! Fed by at least b."
   for cover in [0, 2] {
     expect player.app.shift.flood.strain(cover) == :bursting
     expect town.distance(player.app.shift.worker, town.covers[cover]) == 4
   }
 
   player.hasten("s")
-  expect player.news_after(757) == "Manhole 3 has burst! Fed by a d."
+  expect player.news_after(757) == "Manhole 3 burst! Fed by at least a d."
 }
 
 test "the news of the culvert outranks a burst for its 30 beats" {
@@ -589,7 +589,7 @@ test "the news of the culvert outranks a burst for its 30 beats" {
     expect player.app.shift.flood.strain(2) == :bursting
   }
 
-  expect player.news_after(359) == "Manhole 3 has burst! Fed by d e g."
+  expect player.news_after(359) == "Manhole 3 burst! Fed by at least d e g."
 }
 
 test "a burst takes the whole line in the dry spell, and after the sweep" {
@@ -601,11 +601,11 @@ test "a burst takes the whole line in the dry spell, and after the sweep" {
 
   var waiting = Player { app: player.app, session: ui.Session.new((80, 24)) }
   player.hasten("   ")
-  expect player.news_after(1430) == "Manhole 3 has burst! Fed by d."
+  expect player.news_after(1430) == "Manhole 3 burst! Fed by at least d."
 
   // Left alone, d is cleared by the sweep, and so is g, which the wind had choked.
   expect waiting.app.shift.leaves[6] == 3
-  expect waiting.news_after(1730) == "Manhole 3 has burst! Fed by d g."
+  expect waiting.news_after(1730) == "Manhole 3 burst! Fed by at least d g."
 }
 
 test "in storm 84, the last house on Chapel Street has its warnings while its cellar fills" {

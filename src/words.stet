@@ -100,15 +100,17 @@ pub fn news(shift: Shift, signs: Signs) -> Text {
   usual_news(shift)
 }
 
+// The list has only what the notebook can trace. It says "at least" even when it's whole, since to
+// word that differently would give away whether there's more to find.
 fn describe_burst(burst: Blame) -> Text {
-  claim result.size <= 42 + 2 * burst.grates.size
+  claim result.size <= 47 + 2 * burst.grates.size
 
-  headline = "Manhole {town.cover_label(burst.cover)} has burst!"
+  headline = "Manhole {town.cover_label(burst.cover)} burst!"
   letters = burst.grates.map(town.grate_label).join(" ")
   if burst.grates.is_empty() {
-    if burst.has_pump { "{headline} Fed by the pump." } else { headline }
+    if burst.has_pump { "{headline} Fed by at least the pump." } else { headline }
   } else {
-    "{headline} Fed by {letters}{if burst.has_pump { " and the pump" } else { "" }}."
+    "{headline} Fed by at least {letters}{if burst.has_pump { " and the pump" } else { "" }}."
   }
 }
 

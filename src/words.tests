@@ -8,15 +8,15 @@ test "the news names grates and covers as the map does" {
 }
 
 test "the news of a burst names grates, the pump, both or neither, and fits with all of them" {
-  expect describe_burst(Blame { cover: 2, grates: [], has_pump: false }) == "Manhole 3 has burst!"
+  expect describe_burst(Blame { cover: 2, grates: [], has_pump: false }) == "Manhole 3 burst!"
   expect describe_burst(Blame { cover: 0, grates: [], has_pump: true })
-    == "Manhole 1 has burst! Fed by the pump."
+    == "Manhole 1 burst! Fed by at least the pump."
   expect describe_burst(Blame { cover: 2, grates: [3, 4, 6], has_pump: false })
-    == "Manhole 3 has burst! Fed by d e g."
+    == "Manhole 3 burst! Fed by at least d e g."
 
   grates = List.filled_by(town.grate_count, grate => GrateId(grate))
   line = describe_burst(Blame { cover: 8, grates, has_pump: true })
-  expect line == "Manhole 9 has burst! Fed by a b c d e f g h i j k l m n o p and the pump."
+  expect line == "Manhole 9 burst! Fed by at least a b c d e f g h i j k l m n o p and the pump."
   expect line.char_count() < 80
 }
 
