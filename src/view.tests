@@ -659,3 +659,38 @@ test "the news says 'at least', whether or not it leaves a grate out" {
   var player = Player.new(seed)
   expect player.news_after(beat) == line
 }
+
+fn Player.status_after(edit self, beat: Size) -> Text {
+  expect @app.shift.beat <= beat
+  @skip_to(beat)
+  copy @screen().lines()[21].trim()
+}
+
+test "a refused pump order says why for 12 beats, while the worker walks on" {
+  var player = Player.new(2)
+  player.session.send_keys("b7d")
+  for beat in 3..=14 {
+    expect player.status_after(beat)
+      == "Manhole 7 is 26 tiles from the pump, and the hose only reaches 12."
+    expect player.app.shift.sandbags == [player.app.shift.worker - 1]
+  }
+
+  expect player.status_after(15) == "Ridge Road."
+}
+
+test "a pump order that works replaces the pump's refusal at once" {
+  var player = Player.new(2)
+  player.session.send_keys("b71")
+  expect player.status_after(3)
+    == "You set the pump down, with its hose in manhole 1. Press 0 to lift it."
+}
+
+test "a refused sandbag says why for 12 beats, while the worker walks on" {
+  var player = Player.new(2)
+  player.session.send_keys("aabd")
+  for beat in 2..=13 {
+    expect player.status_after(beat) == "A sandbag won't sit on a grate or a cover."
+  }
+
+  expect player.status_after(14) == "Manhole 1 is quiet. Press Space to listen."
+}
