@@ -1,6 +1,7 @@
 import ./app { app_at, app_over }
 import ./network { network_of }
 import ./palette { invisible_marks }
+import ./shift { Order, Outcome }
 import ./scene { cells_of, has_red_roof, is_flash_beat, mark_on }
 
 type Player { app: App, session: ui.Session }
@@ -693,4 +694,107 @@ test "a refused sandbag says why for 12 beats, while the worker walks on" {
   }
 
   expect player.status_after(14) == "Manhole 1 is quiet. Press Space to listen."
+}
+
+// An order that the worker has carried out. One for a tool was refused if it moved neither tool.
+data Deed { beat: Size, order: Order, outcome: Outcome, is_refusal: Bool }
+
+// A slow model of the line about the worker, which looks back over all that they've done.
+type Diary { shift: Shift, waiting: List<Order> = [], deeds: List<Deed> = [] }
+
+fn Diary.work(edit self) {
+  while @shift.is_ready() and not @waiting.is_empty() {
+    order = @waiting.remove(0)
+    tools = (@shift.pump, @shift.barrow)
+    outcome = @shift.obey(order)
+    is_refusal = order is :sandbag | :hose(_) | :lift_pump and tools == (@shift.pump, @shift.barrow)
+    @deeds.push(Deed { beat: @shift.beat, order, outcome, is_refusal })
+  }
+}
+
+fn Diary.line(self) -> Text {
+  if @deeds.find_last_where(deed => deed.is_refusal) is some(at) {
+    refusal = @deeds[at]
+    has_since_worked = @deeds[at + 1..].any(deed => {
+      if refusal.order == :sandbag {
+        deed.order == :sandbag
+      } else {
+        deed.order is :hose(_) | :lift_pump
+      }
+    })
+
+    if @shift.beat - refusal.beat < 12 and not has_since_worked {
+      return words.status(@shift, refusal.outcome)
+    }
+  }
+
+  words.status(@shift, @deeds.last()?.outcome else :walked)
+}
+
+// Near manhole 1, these meet every refusal. Space is left out, since it's two orders in one.
+const diary_keys: [(Str, Order); 8] = [
+  ("a", :walk(:left)),
+  ("d", :walk(:right)),
+  ("l", :pile),
+  ("b", :sandbag),
+  ("0", :lift_pump),
+  ("1", :hose(0)),
+  ("2", :hose(1)),
+  ("7", :hose(6)),
+]
+
+// Most keys come in the same beat as the one before, or soon after it.
+const diary_waits = [0, 0, 0, 1, 2, 3, 6, 13]
+
+test "the line about the worker matches a model, however fast the orders come" (
+  is_near_sweep: Bool,
+  barrow_is_empty: Bool,
+  choices: List<u8>,
+) {
+  set_time_limit(120s)
+  var player = Player.new(2)
+  if barrow_is_empty { player.hasten("dddddddbaabaaabaab") }
+  player.hasten("a")
+  player.skip_to(if is_near_sweep { 1670 } else { 100 })
+  expect (player.app.shift.barrow == 0) == barrow_is_empty
+
+  var diary = Diary { shift: player.app.shift }
+  for choice in choices.first_items(40) + [255] {
+    (key, order) = diary_keys[choice % 8]
+    player.session.send_keys(key)
+    is_held_key = order is :walk(_) and diary.waiting.last() == order
+    if diary.waiting.size < 3 and not is_held_key { diary.waiting.push(order) }
+
+    for wait in 0..=diary_waits[choice / 8 % 8] {
+      if wait > 0 { diary.shift.advance() }
+      diary.work()
+      expect player.status_after(diary.shift.beat) == diary.line()
+      expect player.app.shift.worker == diary.shift.worker
+    }
+  }
+}
+
+test "a refusal outlasts listening and the other tool's work, but not a newer one" {
+  (keys, beat, line) = each(
+    ("a7 ", 12, "Manhole 7 is 27 tiles from the pump, and the hose only reaches 12."),
+    ("a7 ", 13, "You listen."),
+    ("0b", 11, "The pump is on your barrow already."),
+    ("0b", 12, "You lay a sandbag."),
+    ("aa0b", 13, "A sandbag won't sit on a grate or a cover."),
+  )
+
+  var player = Player.new(2)
+  player.session.send_keys(keys)
+  expect player.status_after(beat).starts_with(line)
+}
+
+test "the sweep replaces a refusal, and the next storm starts with none" {
+  var player = player_at_beat(2, 1695)
+  player.session.send_keys("0d")
+  expect player.status_after(1699).starts_with("The pump is on your barrow already.")
+  expect player.status_after(1700).starts_with("The sweep:")
+  while not player.app.shift.is_over() { player.app.hurry() }
+  player.session.send_keys(each("r", "n"))
+  _ = player.screen()
+  expect player.status_after(0) == "Ridge Road."
 }
