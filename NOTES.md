@@ -51,6 +51,7 @@ Rules 1 to 6, 9, 10 and 12 to 16 hold through the dry spell and the sweep as wel
 - The hose reaches 12 tiles from the pump, wherever the worker stands, counting columns plus rows, over walls and gardens.
 - The pump can't stand on a grate or a cover. It may share a sandbag's tile, and blocks neither the worker nor the water.
 - A pump order that's refused says why and takes no time, but still ends any listening.
+- The reason for a refused pump or sandbag order stays on the line about the worker for 12 beats, while other orders go on. Only a newer such refusal, an order for the same tool that works, or the sweep replaces it sooner. After that the line tells of the last order. A new storm starts with no refusal.
 - In each beat the pump runs after the grates swallow and before the pipes carry. Leaves don't affect it, and the storm with nobody at work doesn't use it.
 - A cellar holds 500 units, and never drains. The river wall keeps the streets from draining except by the pipes.
 - The puddles that are left when the water has stopped cost nothing.

@@ -28,6 +28,7 @@ It needs a UTF-8 terminal of at least 80 by 24, and looks best with 256 colors, 
 - A house is in danger once the water on its doorstep is level with the sill, at 200 units. The doorstep then shows `≈≈`, and the roof flashes.
 - A sandbag in a lane, just below a gate (`==`), turns the water into that park or parking lot. Choke its drain to hold the water, and open it a little between cloudbursts.
 - A sandbag on a doorstep shields that one cellar, until the water is deep enough to run over it. It also dams the street, which can flood someone else.
+- If a pump or sandbag order is refused, the reason stays under the town for about two seconds, even while you walk on.
 
 ## The culvert and the pump
 In each storm, one of manholes 1 to 7 opens on the old culvert. It runs straight to the river, and carries 30 units a beat more than an ordinary pipe would there. Listen at its cover to find it. The news then announces it, and the notebook marks it `culvert`.

@@ -1,13 +1,18 @@
 // The state of the interface around a storm. It knows nothing about keys or drawing.
 import ./flood
 import ./report { Report }
-import ./shift { Order, Outcome, Seed, Shift }
+import ./shift { Order, Outcome, Seed, Shift, Tool }
 
 // Enough for a few quick taps, and too few for the worker to run on after the player has stopped.
 const max_waiting = 3
 
 // It's odd, so that what's drawn by turns on odd and even beats still moves.
 pub const beats_per_hurry = 5
+
+// A refusal takes no time, so without this the next order would replace it before it was drawn.
+const refusal_beats = 12
+
+pub data Refusal { tool: Tool, outcome: Outcome, shown_until: Size }
 
 // The storm moves on only while the player is working.
 pub type Phase = briefing | working | paused | over(Report)
@@ -16,6 +21,7 @@ pub type App {
   pub readonly phase: Phase = :briefing,
   pub readonly shift: Shift,
   pub readonly last_outcome: Outcome = :walked,
+  pub readonly refusal: Refusal? = none,  // the newest, unless its tool has worked since
   pub shows_pipes: Bool = false,
   waiting: List<Order> = [],
 }
@@ -26,6 +32,9 @@ pub type App {
 
   // The screen says how full a pipe is only while the worker is listening to it.
   claim if @last_outcome is :knelt(cover) { @shift.listening_at == cover }
+
+  // Nothing but a refusal is ever shown in place of the last outcome.
+  claim if @refusal is some(refusal) { refusal.outcome.is_tool_refusal() }
 
   // No order is left waiting after the sweep.
   claim if @shift.is_swept() { @waiting.is_empty() }
@@ -76,6 +85,12 @@ pub fn App.hurry(edit self) {
   for _ in 0..beats_per_hurry { @tick() }
 }
 
+// What the line about the worker tells of.
+pub fn App.shown_outcome(self) -> Outcome {
+  if @refusal is some(refusal) and @shift.beat < refusal.shown_until { return refusal.outcome }
+  @last_outcome
+}
+
 // The briefing is also the help page, so it may have a storm waiting behind it.
 pub fn App.needs_pause_to_quit(self) -> Bool {
   @phase == :working or (@phase == :briefing and @shift.beat > 0 and not @shift.is_over())
@@ -109,5 +124,12 @@ fn App.work(edit self) {
     order = @waiting.remove(0)
     means_listen = order == :rake and @shift.cover_in_reach() is not none
     @last_outcome = @shift.obey(if means_listen { :listen } else { order })
+
+    tool = shift.tool_for(order) else continue
+    if @last_outcome.is_tool_refusal() {
+      @refusal = Refusal { tool, outcome: @last_outcome, shown_until: @shift.beat + refusal_beats }
+    } else if @refusal?.tool == tool {
+      @refusal = none
+    }
   }
 }

@@ -71,6 +71,17 @@ pub type PumpRefusal =
   | out_of_reach
   | on_barrow
 
+// The pump and the sandbags are the tools whose refusals the player mustn't miss.
+pub type Tool = pump | sandbags
+
+pub table tool_for(order: Order) -> Tool? {
+  :hose(_) or :lift_pump                => :pump
+  :sandbag                              => :sandbags
+  :walk(_) or :rake or :pile or :listen => none
+}
+
+pub fn Outcome.is_tool_refusal(self) -> Bool { self is :refused(_) | :no_sandbag | :on_ironwork }
+
 fn beats_taken(outcome: Outcome) -> Size {
   match outcome {
     :walked => 1

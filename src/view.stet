@@ -105,7 +105,7 @@ fn draw(app: App) -> Frame {
   claim never uses Network.new
 
   signs = app.shift.flood.signs()
-  lay_out(app, signs, words.status(app.shift, app.last_outcome), words.news(app.shift, signs))
+  lay_out(app, signs, words.status(app.shift, app.shown_outcome()), words.news(app.shift, signs))
 }
 
 // `signs`, `status` and `news` are all that's read from the pipes themselves.
@@ -147,7 +147,7 @@ table key_help(phase: Phase, is_swept: Bool) -> Str {
 // whatever else lies under the town. Nothing calls this, since it's only here to be proved.
 pub fn hides_unfound_pipes(one: App, other: App) -> ProofOnly<Bool> fails nothing {
   proved require one.phase == other.phase and one.shows_pipes == other.shows_pipes
-  proved require one.last_outcome == other.last_outcome
+  proved require one.last_outcome == other.last_outcome and one.refusal == other.refusal
   proved require look_alike(one.shift, other.shift) and sound_alike(one.shift, other.shift)
   claim result
 

@@ -1,3 +1,4 @@
+import random
 import ./app { app_at, app_over }
 import ./network { network_of }
 import ./palette { invisible_marks }
@@ -746,26 +747,24 @@ const diary_keys: [(Str, Order); 8] = [
 // Most keys come in the same beat as the one before, or soon after it.
 const diary_waits = [0, 0, 0, 1, 2, 3, 6, 13]
 
-test "the line about the worker matches a model, however fast the orders come" (
-  is_near_sweep: Bool,
-  barrow_is_empty: Bool,
-  choices: List<u8>,
-) {
+test "the line about the worker matches a model, however fast the orders come" {
   set_time_limit(120s)
+  (start, barrow_is_empty, seed) = (each(100, 1670), each(false, true), u32(each(0..8)))
   var player = Player.new(2)
   if barrow_is_empty { player.hasten("dddddddbaabaaabaab") }
-  player.hasten("a")
-  player.skip_to(if is_near_sweep { 1670 } else { 100 })
+  player.hasten("aa")
+  player.skip_to(start)
   expect (player.app.shift.barrow == 0) == barrow_is_empty
 
-  var diary = Diary { shift: player.app.shift }
-  for choice in choices.first_items(40) + [255] {
-    (key, order) = diary_keys[choice % 8]
+  var diary = Diary { shift: player.app.shift }, rng = random.new(seed)
+  for _ in 0..40 {
+    if diary.shift.is_swept() { break }
+    (key, order) = diary_keys[rng.below(diary_keys.size)]
     player.session.send_keys(key)
     is_held_key = order is :walk(_) and diary.waiting.last() == order
     if diary.waiting.size < 3 and not is_held_key { diary.waiting.push(order) }
 
-    for wait in 0..=diary_waits[choice / 8 % 8] {
+    for wait in 0..=diary_waits[rng.below(diary_waits.size)] {
       if wait > 0 { diary.shift.advance() }
       diary.work()
       expect player.status_after(diary.shift.beat) == diary.line()
