@@ -797,3 +797,24 @@ test "the sweep replaces a refusal, and the next storm starts with none" {
   _ = player.screen()
   expect player.status_after(0) == "Ridge Road."
 }
+
+fn Player.river_after(edit self, beat: Size) -> Text {
+  expect @app.shift.beat <= beat
+  @skip_to(beat)
+  @screen().lines()[20].char_list()[..34].map(char => "{char}").join("").trim()
+}
+
+test "just after the hose is moved, the river names the manhole that got the water" {
+  var player = Player.new(2)
+  for (beat, key) in [(320, "d"), (325, "d"), (330, "1")] {
+    player.skip_to(beat)
+    player.session.send_keys(key)
+  }
+
+  expect player.river_after(330) == "Pumping  0 a beat into manhole 1"
+  player.skip_to(340)
+  player.session.send_keys("2")
+  expect player.river_after(340) == "Pumping  3 a beat into manhole 1"
+  expect mark_on(cells_of(player.frame()), player.app.shift.worker) == "@2"
+  expect player.river_after(345) == "Pumping  3 a beat into manhole 2"
+}
