@@ -46,6 +46,9 @@ pub type Flood {
       and (@spouts[cover] == 0 or @pipes[cover] == @network.pipes[cover].capacity)
   }
 
+  // Whatever was pumped went into some manhole.
+  claim @pumped == 0 or @pumped_into is not none
+
   // A cellar holds 500 units at most, and never drains.
   claim every units in @cellars { units <= 500 }
   claim every method { none_drained(old @cellars, @cellars) }

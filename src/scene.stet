@@ -205,12 +205,19 @@ fn draw_cover(edit frame: Frame, shift: Shift, cover: town.CoverId, strain: floo
 // The pump bears the number of its hose's manhole, and is ringed if it stands on a sandbag. What it
 // moves is written on the river, where there's room.
 fn draw_pump(edit frame: Frame, shift: Shift, pump: flood.Pump) {
-  manhole = town.cover_label(pump.hose)
   mark = if shift.sandbags.has(pump.tile) { "℗" } else { "P" }
-  put(edit frame, pump.tile, "{mark}{manhole}", pump_style)
+  put(edit frame, pump.tile, "{mark}{town.cover_label(pump.hose)}", pump_style)
 
   moved = "{shift.flood.pumped}".pad_start(2)
+  manhole = town.cover_label(credited_manhole(shift, pump))
   frame.put(0, rows - 1, " Pumping {moved} a beat into manhole {manhole} ", pump_style)
+}
+
+fn credited_manhole(shift: Shift, pump: flood.Pump) -> town.CoverId {
+  // No water is credited to a manhole that didn't get it.
+  claim shift.flood.pumped == 0 or shift.flood.pumped_into == result
+
+  pump.hose
 }
 
 pub fn cover_mark(strain: flood.Strain, beat: Size) -> Str {

@@ -125,3 +125,37 @@ test "every mark in the town can be seen, at every depth of water and under the 
 test "a roof's flash can be seen with 16 colors" {
   expect palette.is_visible(ink(palette.alarm, palette.roof))
 }
+
+test "after any three pump orders, the river tells of the last beat, and the pump of its hose" {
+  var shift = Shift.new(2)
+  for _ in 0..2 {
+    _ = shift.obey(:walk(:right))
+    shift.advance()
+  }
+
+  // The pump stands in a puddle, or on a sandbag that keeps it dry.
+  if each(false, true) { _ = shift.obey(:sandbag) }
+  while shift.beat < 330 { shift.advance() }
+
+  var last_hose: town.CoverId? = none, last_moved = 0
+  for _ in 0..3 {
+    _ = shift.obey(each(Order.hose(0), :hose(1), :hose(2), :lift_pump))
+    for _ in 0..6 {
+      frame = draw(shift, shift.flood.signs(), :no_pipes)
+      river = frame.text().lines()[rows - 1].words().list().join(" ")
+      if shift.pump is some(pump) {
+        expect river.starts_with(
+          "Pumping {last_moved} a beat into manhole {(last_hose else pump.hose) + 1}"
+        )
+        expect mark_on(cells_of(frame), pump.tile) == "@{pump.hose + 1}"
+      } else {
+        expect not river.contains("Pumping")
+      }
+
+      last_hose = shift.pump?.hose
+      total_before = shift.total_pumped
+      shift.advance()
+      last_moved = shift.total_pumped - total_before
+    }
+  }
+}
