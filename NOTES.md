@@ -20,15 +20,16 @@ None.
 14. **Water never gets into a cellar without that house's warnings.** Its doorstep shows `≈≈`, and its roof flashes, exactly while the water there is level with the sill (200 units) or higher, even if the cellar is full. Only the worker, a sandbag or the pump may cover the doorstep.
 15. **No mark is drawn in its own background's color,** with 16 colors or 256.
 16. **The news names only what my notebook can trace** the whole way to the burst manhole. It says `at least`, whether or not anything is left out.
+17. **The line on the river never credits water to a manhole that didn't get it.**
 
-Rules 1 to 6, 9, 10 and 12 to 16 hold through the dry spell and the sweep as well.
+Rules 1 to 6, 9, 10 and 12 to 17 hold through the dry spell and the sweep as well.
 
 ## Other rules
 - The town and the rain are the same in every storm. The storm's number decides the pipes, the culvert and where leaves fall, and nothing that the worker does changes any of them.
 - Each of manholes 1 to 7 has the culvert about equally often. It's fed, fills, rattles and bursts like any pipe.
 - A pipe is sized for the streets that drain through it, so those above the culvert count for no pipe below it. The culvert carries 30 units a beat more than a fair pipe would there.
 - Only listening at its cover, or the storm's end, reveals the culvert or a pipe's flow. A rattle never does. The panel's totals stay true, though, so they can hint at where pumped water is going.
-- While the pump is out, a line on the river says what it moved in the last beat, and into which manhole.
+- While the pump is out, a line on the river says what it moved in the last beat, and which manhole its hose was in then. The pump's own mark follows the hose at once. A pump that has just been set down shows 0 and its hose's manhole.
 - The news of the culvert stays up for at least 30 beats. What else is found in that time goes only into the notebook, and no burst is told of until the 30 are up.
 - The news of a burst goes by where the hose was during the last beat. Moving the hose or lifting the pump changes it only after the next beat.
 - The rain stops at beat 1,300, and the shift lasts 1,700 beats. Leaves fall throughout it, and none falls afterward.

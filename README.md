@@ -37,7 +37,7 @@ You have one pump. A manhole's number sets it down underfoot, anywhere but on a 
 
 In each beat the pump moves up to 30 units from its own tile into that pipe, however full the pipe is. So stand it in a pond, and put the hose in the culvert: a small pipe soon bursts. It needs no tending.
 
-The town shows it as `P3` when its hose is in manhole 3, and a line on the river says what it moved in the last beat. It's `℗3` on a sandbag, where little water gets to it.
+The town shows it as `P3` when its hose is in manhole 3, and a line on the river says what it moved in the last beat, and where the hose was then. It's `℗3` on a sandbag, where little water gets to it.
 
 ## When a manhole bursts
 For as long as a manhole is spouting, the news under the town tells you whose water it is, as far as you know:

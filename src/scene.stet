@@ -213,11 +213,12 @@ fn draw_pump(edit frame: Frame, shift: Shift, pump: flood.Pump) {
   frame.put(0, rows - 1, " Pumping {moved} a beat into manhole {manhole} ", pump_style)
 }
 
+// Where the hose was in the last beat, or where it is if the pump has only just been set down.
 fn credited_manhole(shift: Shift, pump: flood.Pump) -> town.CoverId {
   // No water is credited to a manhole that didn't get it.
   claim shift.flood.pumped == 0 or shift.flood.pumped_into == result
 
-  pump.hose
+  shift.flood.pumped_into else pump.hose
 }
 
 pub fn cover_mark(strain: flood.Strain, beat: Size) -> Str {
