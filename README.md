@@ -61,8 +61,10 @@ The report comes when the water has stopped moving. It judges your cellars again
 - Every whole unit of rain that the weather has brought so far is on the streets, in the pipes, in a cellar or out to the river.
 - A manhole bursts only when its pipe is overloaded, and only the excess comes out. A pipe's load is what it held, plus what ran in from its grates, the hose and the pipes above, less what it passed on. The excess lands on the cover's own tile, and no other water comes back up.
 - In a beat, the pump takes what the grates have left on its own tile, up to 30 units, and all of that enters its hose's pipe. The report's total is the sum of what it moved.
+- If the pump moved any water in the last beat, the manhole that's picked for the line on the river is the one that got it.
 - There's one pump, and only its own orders and the sweep move it. It's set down underfoot, never stands on a grate or a cover, and never has its hose more than 12 tiles away. You can't lift it or move the hose from more than a step away.
 - A cellar never drains, and holds 500 units at most. The report counts just the water in the cellars, and gives five stars exactly when there's none. Its figure for after the sweep is what your cellars have gained since then.
+- Whenever a cellar gains water, its house counts as in danger.
 - The report is final: when it comes, any number of further beats would leave every tile, pipe and cellar, and the river, as they are. The storm ends with the first beat after the sweep that changes none of them.
 - From the sweep on, every grate is clear, no sandbag or pump is out, nobody is listening, and an order changes nothing.
 - The network never changes during a storm. Whatever keys are pressed, the report can't come and new pipes can't be laid until the storm has run to its last beat.
@@ -79,13 +81,14 @@ The report comes when the water has stopped moving. It judges your cellars again
 
 ## What's only tested
 - **The water:** how hard it rains, how it runs over the streets, how much a grate takes, when a cover starts to rattle and when a cellar starts to fill. The proofs alone would allow water that never moves. It's also only tested that the water does come to rest, so that the storm ends, that pipes run downhill, that each carries something, and that each cover has its tile to itself.
+- **A house's warnings:** that both are drawn for a house that's in danger, and that shallower water gives neither.
 - **Distances:** that they count columns plus rows. The proofs about the hose's reach, the worker's reach, the clues and the nearest burst all take that on trust.
 - **The culvert:** that each storm has just one, how often each manhole has it, and how it and the other pipes are sized.
-- **The pump:** that each beat runs the pump that the worker set down, that a fair order isn't refused, that a park's wall stops the worker's reach, and how long each order takes. The proof also takes on trust which tiles are grates and covers.
+- **The pump:** that each beat runs the pump that the worker set down, that a fair order isn't refused, that a park's wall stops the worker's reach, how long each order takes, and the wording of the line on the river. The proof also takes on trust which tiles are grates and covers.
 - **The notebook:** how often a rattle gives a clue, and that a running grate does get heard.
 - **The news of a burst:** that it names everything that the notebook could blame (the proofs alone would allow it to name nothing), how the blame is put into words, and when it takes the line from other news.
 - **The report:** the figures for the storm with nobody at work, and the verdicts below five stars.
-- **The screen and the keys:** what each key does, how fast the storm runs, that speed and pauses don't change its result, and that what's drawn is right, including how much is stored. The proof about hidden pipes stops at the 80 by 24 picture, before it's put on the terminal.
+- **The screen and the keys:** what each key does, how fast the storm runs, that speed and pauses don't change its result, and that what's drawn is right, including how much is stored. So are how long a refusal stays up, and that no mark has its background's color, with 16 colors or 256. The proof about hidden pipes stops at the 80 by 24 picture, before it's put on the terminal.
 - **The balance.** In src/balance.tests, scripted players show over 100 storms that storing the rain and letting it down lets in, on average, at most half as much as raking everything, and at most two thirds as much as never letting it down. They also show that knowing the pipes pays: the player who listens for the culvert and pumps into it lets in about 730 units, against 1,230 for guessing the manhole and 1,420 for never pumping. Even without the pump, every cellar can be kept dry in a few storms, such as 286 and 726.
 
 The proofs don't rule out a crash or a hang. Indexes and arithmetic that the compiler can't prove safe are checked at run time, and so is the rule that a busy worker takes no order.
@@ -97,5 +100,5 @@ The proofs don't rule out a crash or a hang. Indexes and arithmetic that the com
 | flood | Where all the water is, and how it runs or is pumped |
 | shift, notebook, report | The worker's storm and its sweep, what they've found, and the verdict |
 | blame | Which burst the news tells of, and what's known to feed it |
-| app, view, main | Pausing and queued orders, the keys, and the terminal |
+| app, view, main | Pausing, queued orders and the last refusal, the keys, and the terminal |
 | scene, pipe_map, panel, cards, words, palette | Drawing |
