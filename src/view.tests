@@ -2,42 +2,9 @@ import random
 import ./app { app_at, app_over }
 import ./network { network_of }
 import ./palette { invisible_marks }
+import ./screen/player { Player }
 import ./shift { Order, Outcome }
 import ./scene { cells_of, has_red_roof, is_flash_beat, mark_on }
-
-type Player { app: App, session: ui.Session }
-
-// Starts past the briefing.
-fn Player.new(seed: u32 = 1) -> Player {
-  var player = Player { app: App.new(seed), session: ui.Session.new((80, 24)) }
-  player.session.send_keys("\r")
-  player
-}
-
-fn Player.frame(edit self) -> Frame {
-  edit app = @app
-  @session.render((edit provider) => with ui.View = edit provider { show(edit app) })
-}
-
-fn Player.screen(edit self) -> Text { @frame().text() }
-
-// Waits as long as this many beats take at the usual speed. No timer is shorter than half of one.
-fn Player.wait(edit self, beats: Size) {
-  for _ in 0..2 * beats {
-    _ = @screen()
-    @session.advance(weather.beat_time / 2)
-  }
-
-  _ = @screen()
-}
-
-// Leaves time after each key for its order to be carried out.
-fn Player.press(edit self, keys: Str) {
-  for key in keys.chars {
-    @session.send_keys("{key}")
-    @wait(2)
-  }
-}
 
 test "the town is drawn with its streets, grates, covers and worker" {
   var player = Player.new()
@@ -78,7 +45,7 @@ test "b lays a sandbag, and lifts it again" {
 
 test "each number puts the hose in its own manhole, and 0 lifts the pump" {
   cover = each(0..town.cover_count)
-  var player = Player { app: app_at(town.covers[cover] + 1), session: ui.Session.new((80, 24)) }
+  var player = Player.of(app_at(town.covers[cover] + 1))
   player.press("{cover + 1}")
   expect player.app.shift.pump?.hose == cover
   expect player.screen().contains("You set the pump down, with its hose in manhole {cover + 1}.")
@@ -156,8 +123,6 @@ test "the news announces the culvert for long enough to read, and the notebook m
   expect player.screen().contains("●1  38  culvert b") and player.screen().count("culvert") == 3
 }
 
-fn Player.sees_pipes(edit self) -> Bool { @screen().char_list().any(char => char is '⠁'..='⣿') }
-
 test "known pipes are drawn while m is on, or from the grate that the worker is at" {
   var player = Player.new()
   player.press("m")
@@ -221,7 +186,7 @@ test "all through a storm, the screen is the same whatever hasn't been found" {
     if player.app.shift.is_over() { break }
     other = rewired(player.app.shift, u32(100 + turn))
     expect other != player.app.shift.flood.network
-    var twin = Player { app: app_over(player.app, other), session: ui.Session.new((80, 24)) }
+    var twin = Player.of(app_over(player.app, other))
     expect twin.screen() == player.screen()
     notebook = player.app.shift.notebook
   }
@@ -258,8 +223,8 @@ test "one q doesn't end a storm from the help page, or from a window that's too 
 }
 
 test "one q is enough before a storm has begun, and after it has ended" {
-  var player = Player { app: App.new(1), session: ui.Session.new((80, 24)) }
-  if each(false, true) { player = player_after_storm(1) }
+  var player = Player.at_briefing()
+  if each(false, true) { player = Player.at_report(1) }
   player.press(each("", "?"))
   player.session.resize(each((80, 24), (79, 24)))
   player.press("q")
@@ -284,13 +249,8 @@ test "the storm waits while the window is too small, and is centered in a large 
   expect player.screen().lines()[3].starts_with("          ♣") and player.app.shift.beat == 2
 }
 
-fn Player.skip_to(edit self, beat: Size) {
-  _ = @screen()
-  while @app.shift.beat < beat { @app.tick() }
-}
-
 test "the briefing explains the sweep, the culvert and the pump, and all of it fits" {
-  var player = Player { app: App.new(1), session: ui.Session.new((80, 24)) }
+  var player = Player.at_briefing()
   text = player.screen()
   for part in [
     "At 0:00 comes the sweep: the day crew",
@@ -357,7 +317,7 @@ test "storm 5 ends the same, whether it's watched, hurried or paused" {
 
   expect player.app.shift.beat == 1700 + 1391
   expect player.app.phase is :over(report) and report.damage == 6_000
-  expect player.app.shift.flood == player_after_storm(5).app.shift.flood
+  expect player.app.shift.flood == Player.at_report(5).app.shift.flood
 }
 
 test "while the water runs after the sweep, the storm is still under way" {
@@ -386,7 +346,7 @@ test "while the water runs after the sweep, m shows only the pipes that have bee
   expect notebook.outlets.has(none) and notebook.flows.all(flow => flow is none)
   expect player.sees_pipes() == (player.app.shift.latest_finding is not none)
   other = app_over(player.app, rewired(player.app.shift, 2))
-  var twin = Player { app: other, session: ui.Session.new((80, 24)) }
+  var twin = Player.of(other)
   expect twin.screen() == player.screen()
 }
 
@@ -447,15 +407,8 @@ test "a pump that's left out runs until the sweep, and the report has all that i
   expect player.app.shift.pump is none and player.app.shift.total_pumped == 0
 }
 
-fn player_after_storm(seed: u32) -> Player {
-  var player = Player.new(seed)
-  while not player.app.shift.is_over() { player.app.hurry() }
-  player.session = ui.Session.new((80, 24))
-  player
-}
-
 test "the storm ends with a report, and m then shows the whole network" {
-  var player = player_after_storm(1)
+  var player = Player.at_report(1)
   player.press(" ?\r")
   expect player.screen().contains("You might as well have stayed in bed.")
   player.press("m")
@@ -465,14 +418,14 @@ test "the storm ends with a report, and m then shows the whole network" {
 test "no route is drawn behind the report, though the worker is at a grate" {
   var player = Player.new()
   player.press("dd")
-  while not player.app.shift.is_over() { player.app.hurry() }
+  player.skip_to_report()
   expect player.app.shift.grate_in_reach() is not none
   expect player.screen().contains("The storm has passed") and not player.sees_pipes()
 }
 
 test "r plays the same storm again, and n the next one" {
   (seed, key, next) = each((u32(1), "r", u32(1)), (1, "n", 2), (u32.max_value(), "n", 0))
-  var player = player_after_storm(seed)
+  var player = Player.at_report(seed)
   player.press(key)
   expect player.app.shift.seed == next and player.app.shift.beat == 2
   expect player.app.shift.flood.network == App.new(u32(next)).shift.flood.network
@@ -501,42 +454,21 @@ test "any keys can be pressed at any point in a storm" (
   expect not player.session.has_quit()
 }
 
-fn Player.news_after(edit self, beat: Size) -> Text {
-  expect @app.shift.beat <= beat
-  @skip_to(beat)
-  copy @screen().lines()[22].trim()
-}
-
-// Presses each key as soon as the worker is free, and lets no time pass after the last.
-fn Player.hasten(edit self, keys: Str) {
-  for key in keys.chars {
-    while not @app.shift.is_ready() { @app.tick() }
-    @session.send_keys("{key}")
-    _ = @screen()
-  }
-}
-
-fn player_at_beat(seed: u32, beat: Size) -> Player {
-  var player = Player.new(seed)
-  player.skip_to(beat)
-  player
-}
-
 // From the starting tile to the one above grate d, in Orchard Park.
 const to_orchard_drain = "aaaasaaaass"
 
 test "the news tells of a burst for as long as it lasts, and then goes back to the last finding" {
   var player = Player.new(2)
-  expect player.news_after(317) == "Noted: grate g feeds manhole 3."
-  expect player.news_after(318) == "Manhole 3 burst! Fed by at least d e g."
-  expect player.news_after(419) == "Noted: grate g feeds manhole 3."
+  expect player.line_after(:news, 317) == "Noted: grate g feeds manhole 3."
+  expect player.line_after(:news, 318) == "Manhole 3 burst! Fed by at least d e g."
+  expect player.line_after(:news, 419) == "Noted: grate g feeds manhole 3."
 }
 
 test "a grate that's been choked is no longer blamed" {
-  var player = player_at_beat(2, 320)
+  var player = Player.at_beat(2, 320)
   player.hasten(to_orchard_drain + "lll")
   expect player.app.shift.worker == town.grates[3].tile - town.width
-  expect player.news_after(337) == "Manhole 3 burst! Fed by at least e g."
+  expect player.line_after(:news, 337) == "Manhole 3 burst! Fed by at least e g."
 }
 
 test "the pump is blamed only if it moves water, and that goes through the burst pipe" {
@@ -546,74 +478,74 @@ test "the pump is blamed only if it moves water, and that goes through the burst
     ("3", 326, "Manhole 3 burst! Fed by at least d e g."),
   )
 
-  var player = player_at_beat(2, 320)
+  var player = Player.at_beat(2, 320)
   player.hasten(keys)
-  expect player.news_after(beat) == line
+  expect player.line_after(:news, beat) == line
   expect player.app.shift.pump is not none and (player.app.shift.flood.pumped > 0) == (keys != "3")
 }
 
 test "moving the hose or lifting the pump shifts the blame only once a beat has passed" {
   (keys, was_blamed) = each(("13", false), ("31", true), ("30", true))
-  var player = player_at_beat(2, 320)
+  var player = Player.at_beat(2, 320)
   player.hasten(to_orchard_drain + keys)
   expect player.app.shift.beat == 337
   for (beat, is_blamed) in [(337, was_blamed), (338, not was_blamed)] {
     ending = if is_blamed { " and the pump." } else { "." }
-    expect player.news_after(beat) == "Manhole 3 burst! Fed by at least d e g{ending}"
+    expect player.line_after(:news, beat) == "Manhole 3 burst! Fed by at least d e g{ending}"
   }
 }
 
 test "a grate is blamed by way of the pipes above, and the nearer of two bursts is told of" {
   var player = Player.new(10)
-  expect player.news_after(720) == "Manhole 3 burst! Fed by at least b f."
-  expect player.news_after(750) == "Manhole 2 burst! Fed by at least b."
+  expect player.line_after(:news, 720) == "Manhole 3 burst! Fed by at least b f."
+  expect player.line_after(:news, 750) == "Manhole 2 burst! Fed by at least b."
   expect player.app.shift.flood.strain(2) == :bursting
 }
 
 test "of two bursts that are as near, the news tells of the lower number" {
-  var player = player_at_beat(12, 750)
+  var player = Player.at_beat(12, 750)
   player.hasten("aaaass")
-  expect player.news_after(756) == "Manhole 1 burst! Fed by at least b."
+  expect player.line_after(:news, 756) == "Manhole 1 burst! Fed by at least b."
   for cover in [0, 2] {
     expect player.app.shift.flood.strain(cover) == :bursting
     expect town.distance(player.app.shift.worker, town.covers[cover]) == 4
   }
 
   player.hasten("s")
-  expect player.news_after(757) == "Manhole 3 burst! Fed by at least a d."
+  expect player.line_after(:news, 757) == "Manhole 3 burst! Fed by at least a d."
 }
 
 test "the news of the culvert outranks a burst for its 30 beats" {
-  var player = player_at_beat(2, 320)
+  var player = Player.at_beat(2, 320)
   player.hasten("dddddddd ")
   for beat in 329..=358 {
-    expect player.news_after(beat) == "Found: the old culvert, at manhole 2!"
+    expect player.line_after(:news, beat) == "Found: the old culvert, at manhole 2!"
     expect player.app.shift.flood.strain(2) == :bursting
   }
 
-  expect player.news_after(359) == "Manhole 3 burst! Fed by at least d e g."
+  expect player.line_after(:news, 359) == "Manhole 3 burst! Fed by at least d e g."
 }
 
 test "a burst takes the whole line in the dry spell, and after the sweep" {
-  var player = player_at_beat(2, 320)
+  var player = Player.at_beat(2, 320)
   player.hasten("aaaassbwaaaasslll")
   expect player.app.shift.sandbags == [town.tile_at(6, 4)]
-  expect player.news_after(1400)
+  expect player.line_after(:news, 1400)
     == "Let the water down before the sweep.  Noted: grate g feeds manhole 3."
 
-  var waiting = Player { app: player.app, session: ui.Session.new((80, 24)) }
+  var waiting = Player.of(player.app)
   player.hasten("   ")
-  expect player.news_after(1430) == "Manhole 3 burst! Fed by at least d."
+  expect player.line_after(:news, 1430) == "Manhole 3 burst! Fed by at least d."
 
   // Left alone, d is cleared by the sweep, and so is g, which the wind had choked.
   expect waiting.app.shift.leaves[6] == 3
-  expect waiting.news_after(1730) == "Manhole 3 burst! Fed by at least d g."
+  expect waiting.line_after(:news, 1730) == "Manhole 3 burst! Fed by at least d g."
 }
 
 test "in storm 84, the last house on Chapel Street has its warnings while its cellar fills" {
   house = 7
   doorstep = town.doorsteps[house]
-  var player = player_at_beat(84, 1182)
+  var player = Player.at_beat(84, 1182)
   expect doorstep == town.tile_at(26, 7) and player.app.shift.flood.streets[doorstep] == 199
   for beat in 1182..=1310 {
     player.skip_to(beat)
@@ -630,7 +562,7 @@ test "every mark can be seen, from the briefing to the report, whatever keys are
   choices: List<u8>,
 ) {
   set_time_limit(120s)
-  var player = Player { app: App.new(seed), session: ui.Session.new((80, 24)) }
+  var player = Player.at_briefing(seed)
   expect invisible_marks(player.frame()) == []
   player.session.send_keys("\r")
   keys = "wasdwasd  lbm0123p?"
@@ -659,31 +591,25 @@ test "the news says 'at least', whether or not it leaves a grate out" {
   )
 
   var player = Player.new(seed)
-  expect player.news_after(beat) == line
-}
-
-fn Player.status_after(edit self, beat: Size) -> Text {
-  expect @app.shift.beat <= beat
-  @skip_to(beat)
-  copy @screen().lines()[21].trim()
+  expect player.line_after(:news, beat) == line
 }
 
 test "a refused pump order says why for 12 beats, while the worker walks on" {
   var player = Player.new(2)
   player.session.send_keys("b7d")
   for beat in 3..=14 {
-    expect player.status_after(beat)
+    expect player.line_after(:worker, beat)
       == "Manhole 7 is 26 tiles from the pump, and the hose only reaches 12."
     expect player.app.shift.sandbags == [player.app.shift.worker - 1]
   }
 
-  expect player.status_after(15) == "Ridge Road."
+  expect player.line_after(:worker, 15) == "Ridge Road."
 }
 
 test "a pump order that works replaces the pump's refusal at once" {
   var player = Player.new(2)
   player.session.send_keys("b71")
-  expect player.status_after(3)
+  expect player.line_after(:worker, 3)
     == "You set the pump down, with its hose in manhole 1. Press 0 to lift it."
 }
 
@@ -691,10 +617,10 @@ test "a refused sandbag says why for 12 beats, while the worker walks on" {
   var player = Player.new(2)
   player.session.send_keys("aabd")
   for beat in 2..=13 {
-    expect player.status_after(beat) == "A sandbag won't sit on a grate or a cover."
+    expect player.line_after(:worker, beat) == "A sandbag won't sit on a grate or a cover."
   }
 
-  expect player.status_after(14) == "Manhole 1 is quiet. Press Space to listen."
+  expect player.line_after(:worker, 14) == "Manhole 1 is quiet. Press Space to listen."
 }
 
 // An order that the worker has carried out. One for a tool was refused if it moved neither tool.
@@ -767,7 +693,7 @@ test "the line about the worker matches a model, however fast the orders come" {
     for wait in 0..=diary_waits[rng.below(diary_waits.size)] {
       if wait > 0 { diary.shift.advance() }
       diary.work()
-      expect player.status_after(diary.shift.beat) == diary.line()
+      expect player.line_after(:worker, diary.shift.beat) == diary.line()
       expect player.app.shift.worker == diary.shift.worker
     }
   }
@@ -784,24 +710,18 @@ test "a refusal outlasts listening and the other tool's work, but not a newer on
 
   var player = Player.new(2)
   player.session.send_keys(keys)
-  expect player.status_after(beat).starts_with(line)
+  expect player.line_after(:worker, beat).starts_with(line)
 }
 
 test "the sweep replaces a refusal, and the next storm starts with none" {
-  var player = player_at_beat(2, 1695)
+  var player = Player.at_beat(2, 1695)
   player.session.send_keys("0d")
-  expect player.status_after(1699).starts_with("The pump is on your barrow already.")
-  expect player.status_after(1700).starts_with("The sweep:")
-  while not player.app.shift.is_over() { player.app.hurry() }
+  expect player.line_after(:worker, 1699).starts_with("The pump is on your barrow already.")
+  expect player.line_after(:worker, 1700).starts_with("The sweep:")
+  player.skip_to_report()
   player.session.send_keys(each("r", "n"))
   _ = player.screen()
-  expect player.status_after(0) == "Ridge Road."
-}
-
-fn Player.river_after(edit self, beat: Size) -> Text {
-  expect @app.shift.beat <= beat
-  @skip_to(beat)
-  @screen().lines()[20].char_list()[..34].map(char => "{char}").join("").trim()
+  expect player.line_after(:worker, 0) == "Ridge Road."
 }
 
 test "just after the hose is moved, the river names the manhole that got the water" {
@@ -811,10 +731,10 @@ test "just after the hose is moved, the river names the manhole that got the wat
     player.session.send_keys(key)
   }
 
-  expect player.river_after(330) == "Pumping  0 a beat into manhole 1"
+  expect player.line_after(:river, 330) == "Pumping  0 a beat into manhole 1"
   player.skip_to(340)
   player.session.send_keys("2")
-  expect player.river_after(340) == "Pumping  3 a beat into manhole 1"
+  expect player.line_after(:river, 340) == "Pumping  3 a beat into manhole 1"
   expect mark_on(cells_of(player.frame()), player.app.shift.worker) == "@2"
-  expect player.river_after(345) == "Pumping  3 a beat into manhole 2"
+  expect player.line_after(:river, 345) == "Pumping  3 a beat into manhole 2"
 }
