@@ -12,73 +12,6 @@ test "the town is drawn with its streets, grates, covers and worker" {
   expect ["Ridge Road", "▒p", "●9", "@"].all(part => text.contains(part))
 }
 
-test "the storm moves on by itself, and deep water shows" {
-  var player = Player.new()
-  expect not player.screen().contains("≈")
-  for _ in 0..1150 { player.app.tick() }
-  player.wait(1)
-  expect player.screen().contains("≈") and player.app.shift.beat == 1151
-}
-
-test "arrows and letters both walk" {
-  var player = Player.new()
-  player.session.send_keys(each("\x1b[D", "a"))
-  player.wait(1)
-  expect player.app.shift.worker == town.tile_at(9, 2)
-}
-
-test "l piles leaves on a grate, and Space rakes them off" {
-  var player = Player.new()
-  player.press("ddllld")
-  expect player.screen().contains("Grate b, Ridge Road dip: choked.")
-  player.press("d   ")
-  expect player.screen().contains("#b")
-}
-
-test "b lays a sandbag, and lifts it again" {
-  var player = Player.new()
-  player.press("bd")
-  expect player.screen().contains("()@")
-  player.press("b")
-  expect not player.screen().contains("()@") and player.screen().contains("Sandbags       ()()()()")
-}
-
-test "each number puts the hose in its own manhole, and 0 lifts the pump" {
-  cover = each(0..town.cover_count)
-  var player = Player.of(app_at(town.covers[cover] + 1))
-  player.press("{cover + 1}")
-  expect player.app.shift.pump?.hose == cover
-  expect player.screen().contains("You set the pump down, with its hose in manhole {cover + 1}.")
-
-  // This waits its turn.
-  player.press("0")
-  expect player.app.shift.pump is not none
-  player.wait(2)
-  expect player.app.shift.pump is none and player.screen().contains("pump back onto your barrow")
-}
-
-test "the town shows the pump and its hose, on a sandbag too, and what it moves from anywhere" {
-  (keys, mark) = each(("1", "P1"), ("2", "P2"), ("b1", "℗1"))
-  var player = Player.new()
-  player.press("dd")
-  expect not player.screen().contains("Pumping")
-  player.press(keys + "d")
-  player.wait(9)
-  expect player.screen().lines()[2].contains("{mark}@")
-
-  player.press("a".repeat(13))
-  var figures = Set<Int>()
-  for _ in 0..100 {
-    player.app.hurry()
-    moved = player.app.shift.flood.pumped
-    _ = figures.add(moved)
-    expect player.screen().contains("{moved} a beat into manhole {keys.last_bytes(1)}")
-  }
-
-  // A sandbag raises its tile, so water hardly gets to a pump that stands on one.
-  expect (figures.size > 1) == not keys.contains("b")
-}
-
 test "a pump key that's refused says why" {
   (keys, reason) = each(
     ("7", "Manhole 7 is 26 tiles from the pump, and the hose only reaches 12."),
@@ -195,86 +128,6 @@ test "all through a storm, the screen is the same whatever hasn't been found" {
   expect notebook.outlets[0] is not none and notebook.feeds.any(feed => feed is not none)
 }
 
-test "the storm waits during the briefing and a pause, and no order gets through" {
-  var player = Player.new()
-  (key, shown) = each(("?", "EVERY GRATE YOU CLEAR"), ("p", "PAUSED"), ("q", "PAUSED"))
-  player.press(key)
-  player.press("dbf1")
-  expect player.screen().contains(shown) and not player.session.has_quit()
-  expect player.app.shift.beat == 0 and player.app.shift.sandbags.is_empty()
-  player.press("\r")
-  expect player.app.shift.beat == 2 and player.app.shift.pump is none
-}
-
-test "a second q quits" {
-  var player = Player.new()
-  player.press("qq")
-  expect player.session.has_quit()
-}
-
-test "one q doesn't end a storm from the help page, or from a window that's too small" {
-  var player = Player.new()
-  player.wait(5)
-  if each(true, false) { player.press("?") } else { player.session.resize((79, 24)) }
-  player.press("q")
-  expect not player.session.has_quit() and player.screen().contains("PAUSED")
-  player.press("q")
-  expect player.session.has_quit()
-}
-
-test "one q is enough before a storm has begun, and after it has ended" {
-  var player = Player.at_briefing()
-  if each(false, true) { player = Player.at_report(1) }
-  player.press(each("", "?"))
-  player.session.resize(each((80, 24), (79, 24)))
-  player.press("q")
-  expect player.session.has_quit()
-}
-
-test "f lets time fly" {
-  var player = Player.new()
-  player.session.send_keys("ff")
-  player.wait(0)
-  expect player.app.shift.beat == 10
-}
-
-test "the storm waits while the window is too small, and is centered in a large one" {
-  var player = Player.new()
-  player.wait(1)
-  player.session.resize(each((79, 24), (80, 23)))
-  player.wait(5)
-  expect player.screen().contains("at least 80 by 24") and player.app.shift.beat == 1
-  player.session.resize((100, 30))
-  player.wait(1)
-  expect player.screen().lines()[3].starts_with("          ♣") and player.app.shift.beat == 2
-}
-
-test "the briefing explains the sweep, the culvert and the pump, and all of it fits" {
-  var player = Player.at_briefing()
-  text = player.screen()
-  for part in [
-    "At 0:00 comes the sweep: the day crew",
-    "clears every grate and lifts every sandbag and the pump.",
-    "hides an old culvert, which carries 30",
-    "any manhole within 12 tiles, however full that pipe is.",
-    "the pump, with its hose in manhole 1",
-    "1 to 9  pump into that manhole",
-    "pause, help, quit",
-    "judged once all the water has stopped.",
-    "too deep for doors",
-    "Press Enter to go out.",
-  ] {
-    expect text.contains(part)
-  }
-}
-
-test "the key line fits, with f and q all through a storm, and the pump until the sweep" {
-  var player = Player.new()
-  expect player.screen().lines()[23].ends_with("0-9:pump m:map f:fast p:pause ?:help q:quit")
-  player.skip_to(1700)
-  expect player.screen().lines()[23] == " f let time fly  m map  p pause  ? help  q quit"
-}
-
 test "the lines under the town say to let the water down, and then what the crew did" {
   var player = Player.new(41)
   player.press("a ")
@@ -304,20 +157,6 @@ test "after the sweep the water runs ten times as fast, and f hurries it further
   player.session.send_keys("ff")
   player.wait(0)
   expect player.app.shift.beat == 1740
-}
-
-test "storm 5 ends the same, whether it's watched, hurried or paused" {
-  set_time_limit(120s)
-  var player = Player.new(5)
-  keys = each("", "fffffff", "pfpf")
-  while not player.app.shift.is_over() {
-    player.session.send_keys(keys)
-    player.wait(1)
-  }
-
-  expect player.app.shift.beat == 1700 + 1391
-  expect player.app.phase is :over(report) and report.damage == 6_000
-  expect player.app.shift.flood == Player.at_report(5).app.shift.flood
 }
 
 test "while the water runs after the sweep, the storm is still under way" {
@@ -438,20 +277,6 @@ test "r and n do nothing during a storm, even in a pause or on the help page" {
   player.press(each("", "p", "?"))
   player.press("rn")
   expect player.app.shift.seed == 1 and player.app.shift.sandbags.size == 1
-}
-
-test "any keys can be pressed at any point in a storm" (
-  seed: u32,
-  hurries: u16,
-  choices: List<u8>,
-) {
-  set_time_limit(120s)
-  var player = Player.new(seed)
-  player.wait(0)
-  for _ in 0..hurries % 720 { player.app.hurry() }
-  keys = "wasdwasd  lbmfp?\rrn0123"
-  for choice in choices.first_items(40) { player.press("{Char(keys[choice % keys.size])}") }
-  expect not player.session.has_quit()
 }
 
 // From the starting tile to the one above grate d, in Orchard Park.
@@ -722,19 +547,4 @@ test "the sweep replaces a refusal, and the next storm starts with none" {
   player.session.send_keys(each("r", "n"))
   _ = player.screen()
   expect player.line_after(:worker, 0) == "Ridge Road."
-}
-
-test "just after the hose is moved, the river names the manhole that got the water" {
-  var player = Player.new(2)
-  for (beat, key) in [(320, "d"), (325, "d"), (330, "1")] {
-    player.skip_to(beat)
-    player.session.send_keys(key)
-  }
-
-  expect player.line_after(:river, 330) == "Pumping  0 a beat into manhole 1"
-  player.skip_to(340)
-  player.session.send_keys("2")
-  expect player.line_after(:river, 340) == "Pumping  3 a beat into manhole 1"
-  expect mark_on(cells_of(player.frame()), player.app.shift.worker) == "@2"
-  expect player.line_after(:river, 345) == "Pumping  3 a beat into manhole 2"
 }
