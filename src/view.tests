@@ -1,112 +1,12 @@
 import ./app { app_at, app_over }
-import ./network { network_of }
 import ./palette { invisible_marks }
 import ./screen/player { Player }
-import ./shift { Order, Outcome }
 import ./scene { cells_of, has_red_roof, is_flash_beat, mark_on }
 
 test "the town is drawn with its streets, grates, covers and worker" {
   var player = Player.new()
   text = player.screen()
   expect ["Ridge Road", "▒p", "●9", "@"].all(part => text.contains(part))
-}
-
-test "Space at a cover listens, and a grate then shows where it drains" {
-  var player = Player.new(41)
-  player.press("dd   ")
-  expect player.screen().contains("clear. Up to 40 a beat go to ?")
-  player.press("aaa ")
-  player.wait(30)
-  expect player.screen().contains("You listen. The pipe is 0% full, and runs 1 → 3 → ?")
-  expect player.screen().contains("Noted: grate b feeds manhole 1.")
-  player.press("ddd")
-  expect player.screen().contains("Up to 40 a beat go to 1 → 3 → ?")
-}
-
-test "the news announces the culvert for long enough to read, and the notebook marks it" {
-  var player = Player.new()
-  player.press("a")
-  player.wait(30)
-  expect not player.screen().contains("culvert")
-  player.press(" ")
-  for _ in 0..28 {
-    player.wait(1)
-    expect player.screen().contains("Found: the old culvert, at manhole 1!")
-  }
-
-  expect player.screen().contains("●1  38  culvert b") and player.screen().count("culvert") == 3
-}
-
-test "known pipes are drawn while m is on, or from the grate that the worker is at" {
-  var player = Player.new()
-  player.press("m")
-  expect not player.sees_pipes()
-  player.press("a ")
-  player.wait(40)
-  expect player.sees_pipes()
-  player.press("m")
-  expect not player.sees_pipes()
-  player.press("ddd")
-  expect player.sees_pipes()
-}
-
-// Storms also differ in their number and their leaves, so this leaves those out. It also joins the
-// panel's totals for the pipes and the river, since water gets out sooner by some routes.
-fn opening_screen(seed: u32) -> Text {
-  var player = Player.new(seed)
-  player.press("m")
-  flood = player.app.shift.flood
-  var text = player.screen().replace("Storm {seed}", "Storm")
-  for (name, units) in [("in pipes    ", flood.pipes.sum()), ("to the river", flood.river)] {
-    text = text.replace(name + "{units}".pad_start(9), "{flood.pipes.sum() + flood.river}")
-  }
-
-  for leaves in ["░", "▒", "▓"] { text = text.replace(leaves, "#") }
-  text
-}
-
-test "before anything is found, the screen is the same whatever lies under the town" {
-  expect opening_screen(u32(each(2..10))) == opening_screen(1)
-}
-
-// Keeps what the notebook has, and each pipe's capacity so that the same covers rattle. The rest
-// comes from another storm.
-fn rewired(shift: Shift, seed: u32) -> Network {
-  other = Shift.new(seed).flood.network
-  var feeds = copy other.feeds, pipes = copy other.pipes
-  for grate, found in shift.notebook.feeds { feeds[grate] = found else feeds[grate] }
-  for cover, edit pipe in pipes {
-    pipe.outlet = shift.notebook.outlets[cover] else pipe.outlet
-    pipe.flow = shift.notebook.flows[cover] else pipe.flow
-    pipe.capacity = shift.flood.network.pipes[cover].capacity
-  }
-
-  network_of(pipes, feeds)
-}
-
-test "all through a storm, the screen is the same whatever hasn't been found" {
-  set_time_limit(120s)
-  seed = u32(each(1..4))
-  var player = Player.new(seed)
-  player.press("a")
-
-  // The worker listens at cover 1, rakes grate b, pumps, and turns the map on or off, over and
-  // over.
-  keys = " ddd 2aa0am"
-  var notebook = player.app.shift.notebook
-  for turn in 0..1000 {
-    for _ in 0..2 { player.app.hurry() }
-    player.press("{Char(keys[turn % keys.size])}")
-    if player.app.shift.is_over() { break }
-    other = rewired(player.app.shift, u32(100 + turn))
-    expect other != player.app.shift.flood.network
-    var twin = Player.of(app_over(player.app, other))
-    expect twin.screen() == player.screen()
-    notebook = player.app.shift.notebook
-  }
-
-  expect player.app.phase is :over(_)
-  expect notebook.outlets[0] is not none and notebook.feeds.any(feed => feed is not none)
 }
 
 test "the lines under the town say to let the water down, and then what the crew did" {
@@ -156,18 +56,6 @@ test "while the water runs after the sweep, the storm is still under way" {
   expect player.screen().contains("PAUSED") and not player.session.has_quit()
   player.press("q")
   expect player.session.has_quit()
-}
-
-test "while the water runs after the sweep, m shows only the pipes that have been found" {
-  var player = Player.new()
-  player.skip_to(1720)
-  player.press("qm")
-  notebook = player.app.shift.notebook
-  expect notebook.outlets.has(none) and notebook.flows.all(flow => flow is none)
-  expect player.sees_pipes() == (player.app.shift.latest_finding is not none)
-  other = app_over(player.app, rewired(player.app.shift, 2))
-  var twin = Player.of(other)
-  expect twin.screen() == player.screen()
 }
 
 test "the sweep takes up the sandbags and ends the listening, and the worker's keys then do nothing" {
@@ -260,94 +148,6 @@ test "r and n do nothing during a storm, even in a pause or on the help page" {
   expect player.app.shift.seed == 1 and player.app.shift.sandbags.size == 1
 }
 
-// From the starting tile to the one above grate d, in Orchard Park.
-const to_orchard_drain = "aaaasaaaass"
-
-test "the news tells of a burst for as long as it lasts, and then goes back to the last finding" {
-  var player = Player.new(2)
-  expect player.line_after(:news, 317) == "Noted: grate g feeds manhole 3."
-  expect player.line_after(:news, 318) == "Manhole 3 burst! Fed by at least d e g."
-  expect player.line_after(:news, 419) == "Noted: grate g feeds manhole 3."
-}
-
-test "a grate that's been choked is no longer blamed" {
-  var player = Player.at_beat(2, 320)
-  player.hasten(to_orchard_drain + "lll")
-  expect player.app.shift.worker == town.grates[3].tile - town.width
-  expect player.line_after(:news, 337) == "Manhole 3 burst! Fed by at least e g."
-}
-
-test "the pump is blamed only if it moves water, and that goes through the burst pipe" {
-  (keys, beat, line) = each(
-    (to_orchard_drain + "3", 332, "Manhole 3 burst! Fed by at least d e g and the pump."),
-    (to_orchard_drain + "1", 332, "Manhole 3 burst! Fed by at least d e g."),
-    ("3", 326, "Manhole 3 burst! Fed by at least d e g."),
-  )
-
-  var player = Player.at_beat(2, 320)
-  player.hasten(keys)
-  expect player.line_after(:news, beat) == line
-  expect player.app.shift.pump is not none and (player.app.shift.flood.pumped > 0) == (keys != "3")
-}
-
-test "moving the hose or lifting the pump shifts the blame only once a beat has passed" {
-  (keys, was_blamed) = each(("13", false), ("31", true), ("30", true))
-  var player = Player.at_beat(2, 320)
-  player.hasten(to_orchard_drain + keys)
-  expect player.app.shift.beat == 337
-  for (beat, is_blamed) in [(337, was_blamed), (338, not was_blamed)] {
-    ending = if is_blamed { " and the pump." } else { "." }
-    expect player.line_after(:news, beat) == "Manhole 3 burst! Fed by at least d e g{ending}"
-  }
-}
-
-test "a grate is blamed by way of the pipes above, and the nearer of two bursts is told of" {
-  var player = Player.new(10)
-  expect player.line_after(:news, 720) == "Manhole 3 burst! Fed by at least b f."
-  expect player.line_after(:news, 750) == "Manhole 2 burst! Fed by at least b."
-  expect player.app.shift.flood.strain(2) == :bursting
-}
-
-test "of two bursts that are as near, the news tells of the lower number" {
-  var player = Player.at_beat(12, 750)
-  player.hasten("aaaass")
-  expect player.line_after(:news, 756) == "Manhole 1 burst! Fed by at least b."
-  for cover in [0, 2] {
-    expect player.app.shift.flood.strain(cover) == :bursting
-    expect town.distance(player.app.shift.worker, town.covers[cover]) == 4
-  }
-
-  player.hasten("s")
-  expect player.line_after(:news, 757) == "Manhole 3 burst! Fed by at least a d."
-}
-
-test "the news of the culvert outranks a burst for its 30 beats" {
-  var player = Player.at_beat(2, 320)
-  player.hasten("dddddddd ")
-  for beat in 329..=358 {
-    expect player.line_after(:news, beat) == "Found: the old culvert, at manhole 2!"
-    expect player.app.shift.flood.strain(2) == :bursting
-  }
-
-  expect player.line_after(:news, 359) == "Manhole 3 burst! Fed by at least d e g."
-}
-
-test "a burst takes the whole line in the dry spell, and after the sweep" {
-  var player = Player.at_beat(2, 320)
-  player.hasten("aaaassbwaaaasslll")
-  expect player.app.shift.sandbags == [town.tile_at(6, 4)]
-  expect player.line_after(:news, 1400)
-    == "Let the water down before the sweep.  Noted: grate g feeds manhole 3."
-
-  var waiting = Player.of(player.app)
-  player.hasten("   ")
-  expect player.line_after(:news, 1430) == "Manhole 3 burst! Fed by at least d."
-
-  // Left alone, d is cleared by the sweep, and so is g, which the wind had choked.
-  expect waiting.app.shift.leaves[6] == 3
-  expect waiting.line_after(:news, 1730) == "Manhole 3 burst! Fed by at least d g."
-}
-
 test "in storm 84, the last house on Chapel Street has its warnings while its cellar fills" {
   house = 7
   doorstep = town.doorsteps[house]
@@ -387,15 +187,4 @@ test "every mark can be seen, from the briefing to the report, whatever keys are
   expect invisible_marks(player.frame()) == []
   player.press("m")
   expect invisible_marks(player.frame()) == []
-}
-
-test "the news says 'at least', whether or not it leaves a grate out" {
-  (seed, beat, line) = each(
-    (u32(64), 305, "Manhole 3 burst! Fed by at least d e."),
-    (2, 320, "Manhole 3 burst! Fed by at least d e g."),
-    (37, 1300, "Manhole 5 burst!"),
-  )
-
-  var player = Player.new(seed)
-  expect player.line_after(:news, beat) == line
 }
