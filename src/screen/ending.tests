@@ -10,6 +10,16 @@ test "the storm ends with a report, and m then shows the whole network" {
   expect player.sees_pipes() and not player.screen().contains("?")
 }
 
+test "the report comes up though the map was left on" {
+  var player = Player.new(5)
+  player.hasten("m")
+  expect player.app.shows_pipes
+  player.skip_to_report()
+  expect player.screen().contains("Water in cellars           6,000       6,000")
+  expect player.line(:keys)
+    == "m see where the pipes ran   r this storm again   n the next storm   q quit"
+}
+
 test "no route is drawn behind the report, though the worker is at a grate" {
   var player = Player.new()
   player.press("dd")

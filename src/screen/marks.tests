@@ -25,6 +25,15 @@ test "in storm 84, the last house on Chapel Street has its warnings while its ce
   expect player.app.shift.flood.cellars[house] == 124
 }
 
+test "200 units show as deep water on a doorstep, but not on the street beside it" {
+  var player = Player.at_beat(84, 495)
+  (doorstep, street) = (town.tile_at(26, 17), town.tile_at(27, 17))
+  expect town.doorsteps.has(doorstep) and not town.doorsteps.has(street)
+  expect [doorstep, street].all(tile => player.app.shift.flood.streets[tile] == 200)
+  cells = cells_of(player.frame())
+  expect mark_on(cells, doorstep) == "≈≈" and mark_on(cells, street) == "~~"
+}
+
 test "every mark can be seen, from the briefing to the report, whatever keys are pressed" (
   seed: u32,
   choices: List<u8>,

@@ -25,6 +25,14 @@ test "b lays a sandbag, and lifts it again" {
   expect not player.screen().contains("()@") and player.screen().contains("Sandbags       ()()()()")
 }
 
+test "two sandbags can lie side by side across a park's wall" {
+  var player = Player.new(2)
+  player.hasten("aaaaabdsab")
+  (on_road, on_gate) = (town.tile_at(5, 2), town.tile_at(5, 3))
+  expect town.terrain[on_road] == :street and town.terrain[on_gate] == :gate
+  expect player.app.shift.sandbags == [on_road, on_gate] and player.app.shift.barrow == 2
+}
+
 test "any keys can be pressed at any point in a storm" (
   seed: u32,
   hurries: u16,

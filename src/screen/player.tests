@@ -48,13 +48,18 @@ pub table Line | row: Size | columns: Size {
   river        | 20        | 34
   worker       | 21        | 80
   news         | 22        | 80
+  keys         | 23        | 80
+}
+
+pub fn Player.line(edit self, line: Line) -> Text {
+  chars = @screen().lines()[line.row].char_list()
+  chars.first_items(line.columns).map(char => "{char}").join("").trim()
 }
 
 pub fn Player.line_after(edit self, line: Line, beat: Size) -> Text {
   expect @app.shift.beat <= beat
   @skip_to(beat)
-  chars = @screen().lines()[line.row].char_list()
-  chars.first_items(line.columns).map(char => "{char}").join("").trim()
+  @line(line)
 }
 
 // Waits as long as this many beats take at the usual speed. No timer is shorter than half of one.

@@ -18,6 +18,12 @@ test "each number puts the hose in its own manhole, and 0 lifts the pump" {
   expect player.app.shift.pump is none and player.screen().contains("pump back onto your barrow")
 }
 
+test "another number moves the hose" {
+  var player = Player.new(2)
+  player.hasten("12")
+  expect player.line(:worker) == "You move the hose to manhole 2."
+}
+
 test "the town shows the pump and its hose, on a sandbag too, and what it moves from anywhere" {
   (keys, mark) = each(("1", "P1"), ("2", "P2"), ("b1", "℗1"))
   var player = Player.new()

@@ -22,6 +22,24 @@ test "a pump key that's refused says why" {
   expect player.screen().contains(reason)
 }
 
+test "an empty barrow refuses a sandbag, and lifting one replaces that at once" {
+  var player = Player.new(2)
+  player.hasten("ddbaabaaabaab")
+  expect player.app.shift.sandbags.size == 4
+  player.hasten("aab")
+  expect player.line(:worker) == "Your barrow is empty. Fetch a sandbag that you laid earlier."
+  player.hasten("db")
+  expect player.line(:worker) == "You heave the sandbag back onto your barrow."
+}
+
+test "that there's no grate within reach is said only until the next order" {
+  var player = Player.new(2)
+  player.hasten(" ")
+  expect player.line(:worker) == "There's no grate within reach."
+  player.hasten("d")
+  expect player.line_after(:worker, 0) == "Ridge Road."
+}
+
 test "a refused pump order says why for 12 beats, while the worker walks on" {
   var player = Player.new(2)
   player.session.send_keys("b7d")
