@@ -2,6 +2,7 @@
 // players give ordinary orders, and dawdle between jobs as a person would.
 import random
 import ./network
+import ./playing { carry_out }
 import ./shift { Leaves, Order, Shift, stays_put }
 import ./town { CoverId, Direction, GrateId, Tile }
 import ./weather
@@ -23,12 +24,6 @@ type Pumping = not_at_all | into(CoverId) | into_culvert
 const beats_to_think = 5
 const last_cloudburst_ends = 1210
 const dams = [(6, 4), (21, 4), (16, 9), (6, 14)]
-
-fn carry_out(edit shift: Shift, order: Order) {
-  if shift.is_swept() { return }
-  _ = shift.obey(order)
-  while not shift.is_ready() and not shift.is_swept() { shift.advance() }
-}
 
 // For each tile, the way to step to get to the goal soonest.
 fn ways_to(goal: Tile) -> Map<Tile, Direction> {
@@ -54,7 +49,7 @@ fn ways_to(goal: Tile) -> Map<Tile, Direction> {
 fn walk_to(edit shift: Shift, goal: Tile) {
   ways = ways_to(goal)
   while shift.worker != goal and not shift.is_swept() {
-    carry_out(edit shift, :walk(ways.get(shift.worker) else panic("there's no way")))
+    _ = carry_out(edit shift, :walk(ways.get(shift.worker) else panic("there's no way")))
   }
 }
 
@@ -110,7 +105,7 @@ fn tend(edit shift: Shift, habit: Habit, grate: GrateId) {
   walk_to(edit shift, town.grates[grate].tile)
   wanted = wanted_leaves(habit, shift, grate)
   while shift.leaves[grate] != wanted and not shift.is_swept() {
-    carry_out(edit shift, if shift.leaves[grate] > wanted { :rake } else { :pile })
+    _ = carry_out(edit shift, if shift.leaves[grate] > wanted { :rake } else { :pile })
   }
 }
 
@@ -118,7 +113,7 @@ fn tend(edit shift: Shift, habit: Habit, grate: GrateId) {
 fn find_culvert(edit shift: Shift) -> CoverId {
   for cover in [4, 5, 6, 3, 1, 0, 2] {
     walk_to(edit shift, town.covers[cover])
-    carry_out(edit shift, :listen)
+    _ = carry_out(edit shift, :listen)
     if shift.notebook.outlets[cover] is some(outlet) and network.is_culvert(cover, outlet) {
       return cover
     }
@@ -138,7 +133,7 @@ table grate_to_pump_from(cover: CoverId) -> GrateId {
 
 fn set_pump(edit shift: Shift, cover: CoverId) {
   walk_to(edit shift, town.grates[grate_to_pump_from(cover)].tile - town.width)
-  carry_out(edit shift, :hose(cover))
+  _ = carry_out(edit shift, :hose(cover))
   expect shift.pump?.hose == cover
 }
 
@@ -147,7 +142,7 @@ fn play(habit: Habit, seed: u32, pumping: Pumping = :not_at_all) -> Shift {
   if habit is not :stay_in_bed | :rake_everything | :rake_dips {
     for (column, row) in dams {
       walk_to(edit shift, town.tile_at(column, row))
-      carry_out(edit shift, :sandbag)
+      _ = carry_out(edit shift, :sandbag)
     }
   }
 

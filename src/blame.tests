@@ -1,3 +1,4 @@
+import ./playing { carry_out_all, play_beat }
 import ./shift { Order, shift_knowing_all }
 
 fn blame_in(shift: Shift) -> Blame? { for_nearest_burst(shift, shift.flood.signs()) }
@@ -47,11 +48,7 @@ test "the blame matches a model all through a storm, with what's been found or w
   var shift = Shift.new(seed)
   while not shift.is_over() {
     hose = shift.pump?.hose
-    shift.advance()
-    if shift.is_ready() and not orders.is_empty() {
-      _ = shift.obey(orders[shift.beat % orders.size])
-    }
-
+    play_beat(edit shift, orders)
     expect blame_in(shift) == model(shift, hose)
     knowing = shift_knowing_all(shift)
     expect blame_in(knowing) == model(knowing, hose)
@@ -82,11 +79,7 @@ test "a burst that's too far off to give clues is told of, but nothing is blamed
 test "the pump is blamed by way of the pipes above, but not until they've been found" {
   // Manhole 2 runs to manhole 3. The worker pumps into 2, and walks out of sight of 3.
   var shift = Shift.new(10)
-  for order in [Order.walk(:right), :walk(:right), :hose(1), :walk(:right), :walk(:right)] {
-    _ = shift.obey(order)
-    while not shift.is_ready() { shift.advance() }
-  }
-
+  carry_out_all(edit shift, [:walk(:right), :walk(:right), :hose(1), :walk(:right), :walk(:right)])
   while shift.flood.spouts[2] == 0 { shift.advance() }
   expect shift.flood.pumped > 0 and shift.notebook.outlets[1] is none
   expect blame_in(shift) == Blame { cover: 2, grates: [], has_pump: false }
@@ -95,11 +88,7 @@ test "the pump is blamed by way of the pipes above, but not until they've been f
 
 test "the pump is blamed for the shift's last beat, though the sweep has lifted it" {
   var shift = shift_knowing_all(Shift.new(1))
-  for order in [Order.walk(:right), :walk(:right), :pile, :pile, :pile] {
-    _ = shift.obey(order)
-    while not shift.is_ready() { shift.advance() }
-  }
-
+  carry_out_all(edit shift, [:walk(:right), :walk(:right), :pile, :pile, :pile])
   while shift.beat < 1670 { shift.advance() }
   _ = shift.obey(:hose(1))
   while not shift.is_swept() { shift.advance() }

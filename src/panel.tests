@@ -1,3 +1,4 @@
+import ./playing { carry_out }
 import ./shift { shift_knowing_all }
 
 fn panel_text(shift: Shift) -> Text { draw(shift, shift.flood.signs()).text() }
@@ -54,8 +55,7 @@ test "the forecast shows three cloudbursts, and then the dry spell" {
 test "the notebook starts blank, and fills in as the worker listens" {
   var shift = Shift.new(41)
   expect panel_text(shift).contains("●1   ?  ?")
-  _ = shift.obey(:walk(:left))
-  shift.advance()
+  _ = carry_out(edit shift, :walk(:left))
   _ = shift.obey(:listen)
   for _ in 0..40 { shift.advance() }
   expect panel_text(shift).contains("●1   6  3       b")

@@ -1,3 +1,5 @@
+import ./playing { carry_out_all }
+
 fn verdict_for(damage: Units, idle_damage: Units) -> Verdict {
   Report {
     dry_cellars: 0,
@@ -30,11 +32,7 @@ test "the figures for nobody at work don't depend on the worker" {
   var worked = Shift.new(2), idle = Shift.new(2)
 
   // This sandbag is on a doorstep in Ridge Road's dip.
-  for order in [shift.Order.walk(:right), :walk(:right), :sandbag] {
-    _ = worked.obey(order)
-    while not worked.is_ready() { worked.advance() }
-  }
-
+  carry_out_all(edit worked, [:walk(:right), :walk(:right), :sandbag])
   while worked.beat < 1700 { worked.advance() }
   while idle.beat < 1700 { idle.advance() }
   (at_sweep, idle_at_sweep) = (worked.flood.cellars.sum(), idle.flood.cellars.sum())

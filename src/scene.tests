@@ -1,4 +1,5 @@
 import ./palette { invisible_marks }
+import ./playing { carry_out_all, play_beat }
 import ./shift { Order, shift_deepened, shift_knowing_all, shift_soaked }
 
 fn text_at(frame: Frame, column: Int, row: Int, size: Size) -> Text {
@@ -83,11 +84,7 @@ test "however a storm is played, a house has its warnings in each beat that its 
   var shift = shift_knowing_all(Shift.new(seed))
   while not shift.is_over() {
     before = copy shift.flood.cellars
-    shift.advance()
-    if shift.is_ready() and not orders.is_empty() {
-      _ = shift.obey(orders[shift.beat % orders.size])
-    }
-
+    play_beat(edit shift, orders)
     if shift.flood.cellars == before { continue }
     cells = cells_of(draw(shift, shift.flood.signs(), Overlay.all[shift.beat % 3]))
     for house, doorstep in town.doorsteps {
@@ -128,10 +125,7 @@ test "a roof's flash can be seen with 16 colors" {
 
 test "after any three pump orders, the river tells of the last beat, and the pump of its hose" {
   var shift = Shift.new(2)
-  for _ in 0..2 {
-    _ = shift.obey(:walk(:right))
-    shift.advance()
-  }
+  carry_out_all(edit shift, [:walk(:right), :walk(:right)])
 
   // The pump stands in a puddle, or on a sandbag that keeps it dry.
   if each(false, true) { _ = shift.obey(:sandbag) }

@@ -1,4 +1,5 @@
 import ./network { Outlet }
+import ./playing { carry_out, carry_out_all }
 
 const ridge_dip = 1
 
@@ -50,41 +51,34 @@ pub fn stays_put(shift: Shift) -> Bool {
   true
 }
 
-// Gives an order, and waits until it's done.
-fn Shift.finish(edit self, order: Order) -> Outcome {
-  outcome = @obey(order)
-  while not @is_ready() and not @is_swept() { @advance() }
-  outcome
-}
-
 test "a step takes a beat, and walking into a garden takes none" {
   var shift = shift_at(town.tile_at(10, 2))
-  expect shift.finish(:walk(:up)) == :blocked and shift.beat == 0
-  expect shift.finish(:walk(:right)) == :walked and shift.beat == 1
+  expect carry_out(edit shift, :walk(:up)) == :blocked and shift.beat == 0
+  expect carry_out(edit shift, :walk(:right)) == :walked and shift.beat == 1
   expect shift.worker == town.tile_at(11, 2)
 }
 
 test "a turn that's one tile out finds the lane, and one that's two out doesn't" {
   var near = shift_at(town.tile_at(each(5, 7), 2)), far = shift_at(town.tile_at(8, 2))
-  for _ in 0..2 { expect near.finish(:walk(:down)) == :walked }
+  for _ in 0..2 { expect carry_out(edit near, :walk(:down)) == :walked }
   expect near.worker == town.tile_at(6, 3)
-  expect far.finish(:walk(:down)) == :blocked
+  expect carry_out(edit far, :walk(:down)) == :blocked
 }
 
 test "wading takes twice as long" {
   var shift = shift_at(town.tile_at(13, 2))
   shift.leaves[ridge_dip] = max_leaves
   for _ in 0..400 { shift.advance() }
-  expect shift.finish(:walk(:right)) == :waded and shift.beat == 402
+  expect carry_out(edit shift, :walk(:right)) == :waded and shift.beat == 402
 }
 
 test "leaves come off a grate and go back an armful at a time" {
   var shift = shift_at(town.grates[ridge_dip].tile + each(-1, 0, 1))
   shift.leaves[ridge_dip] = 1
-  expect shift.finish(:rake) == :raked(ridge_dip) and shift.leaves[ridge_dip] == 0
-  expect shift.finish(:rake) == :already_clear(ridge_dip)
-  for _ in 0..max_leaves { expect shift.finish(:pile) == :piled(ridge_dip) }
-  expect shift.finish(:pile) == :already_choked(ridge_dip)
+  expect carry_out(edit shift, :rake) == :raked(ridge_dip) and shift.leaves[ridge_dip] == 0
+  expect carry_out(edit shift, :rake) == :already_clear(ridge_dip)
+  for _ in 0..max_leaves { expect carry_out(edit shift, :pile) == :piled(ridge_dip) }
+  expect carry_out(edit shift, :pile) == :already_choked(ridge_dip)
 }
 
 test "a rake doesn't reach two tiles, or over a park's wall" {
@@ -97,7 +91,7 @@ test "raking a choked grate empties its street" {
   shift.leaves[ridge_dip] = max_leaves
   for _ in 0..440 { shift.advance() }
   expect shift.flood.streets[shift.worker] > flood.sill_height
-  while shift.finish(:rake) is :raked(_) {}
+  while carry_out(edit shift, :rake) is :raked(_) {}
   for _ in 0..100 { shift.advance() }
   expect shift.flood.streets[shift.worker] < 10
 }
@@ -142,7 +136,7 @@ test "left alone, storm 43 is over 1,461 beats after the sweep" {
 test "the worker changes neither the pipes nor the weather" (seed: Seed, orders: List<Order>) {
   var worked = Shift.new(seed), idle = Shift.new(seed)
   for order in orders {
-    if worked.is_ready() { _ = worked.finish(order) }
+    if worked.is_ready() { _ = carry_out(edit worked, order) }
     expect town.terrain[worked.worker].is_open
   }
 
@@ -155,14 +149,14 @@ test "sandbags run out, and can be lifted and laid again" {
   var shift = Shift.new(1)
   for row in [2, 7, 12, 17] {
     shift.worker = town.tile_at(0, row)
-    expect shift.finish(:sandbag) == :laid_sandbag
+    expect carry_out(edit shift, :sandbag) == :laid_sandbag
   }
 
   shift.worker = town.tile_at(2, 17)
-  expect shift.finish(:sandbag) == :no_sandbag
-  _ = shift.finish(:walk(:left))
-  expect shift.finish(:sandbag) == :lifted_sandbag and shift.barrow == 1
-  expect shift.finish(:sandbag) == :laid_sandbag
+  expect carry_out(edit shift, :sandbag) == :no_sandbag
+  _ = carry_out(edit shift, :walk(:left))
+  expect carry_out(edit shift, :sandbag) == :lifted_sandbag and shift.barrow == 1
+  expect carry_out(edit shift, :sandbag) == :laid_sandbag
   expect shift.sandbags.last() == town.tile_at(1, 17)
     and not shift.sandbags.has(town.tile_at(0, 17))
 }
@@ -180,10 +174,10 @@ test "every house can be sandbagged" {
 test "the worker listens until the next order" {
   var shift = Shift { ..Shift.new(41), worker: town.covers[0] }
   shift.leaves[ridge_dip] = 0
-  expect shift.finish(:listen) == :knelt(0) and shift.notebook.outlets[0] == :cover(2)
+  expect carry_out(edit shift, :listen) == :knelt(0) and shift.notebook.outlets[0] == :cover(2)
   for _ in 0..30 { shift.advance() }
   expect shift.latest_finding == :feed(ridge_dip, 0)
-  _ = shift.finish(:walk(:right))
+  _ = carry_out(edit shift, :walk(:right))
   expect shift.listening_at is none
 }
 
@@ -249,7 +243,7 @@ test "however a storm is played, it ends, and no more water would move" (
     if not shift.is_ready() { break }
     shift.listening_at = none
     shift.worker = town.open_tiles[meddling.place % town.open_tiles.size]
-    _ = shift.finish(meddling.order)
+    _ = carry_out(edit shift, meddling.order)
   }
 
   for _ in 0..10_000 { shift.advance() }
@@ -262,7 +256,7 @@ const above_grate_e = town.tile_at(16, 5)
 // Returns what came of the order, and the beats that it took.
 fn Shift.timed(edit self, order: Order) -> (Outcome, Int) {
   start = @beat
-  outcome = @finish(order)
+  outcome = carry_out(edit self, order)
   (outcome, @beat - start)
 }
 
@@ -270,19 +264,19 @@ test "the pump is set down, has its hose moved and is lifted, each only within r
   var shift = shift_at(above_grate_e)
   site = above_grate_e - 1
   expect shift.timed(:hose(2)) == (:refused(:too_far(2, 13)), 0) and shift.pump is none
-  _ = shift.finish(:walk(:left))
+  _ = carry_out(edit shift, :walk(:left))
   expect shift.timed(:hose(2)) == (:set_pump(2), 6) and shift.pump == Pump { tile: site, hose: 2 }
 
   expect shift.timed(:hose(2)) == (:refused(:hose_already_in(2)), 0)
   expect shift.timed(:hose(6)) == (:refused(:too_far(6, 18)), 0)
-  _ = shift.finish(:walk(:right))
+  _ = carry_out(edit shift, :walk(:right))
   expect shift.timed(:hose(3)) == (:moved_hose(3), 6) and shift.pump == Pump { tile: site, hose: 3 }
-  _ = shift.finish(:walk(:right))
+  _ = carry_out(edit shift, :walk(:right))
   for order in [Order.hose(1), :lift_pump] {
     expect shift.timed(order) == (:refused(:out_of_reach), 0)
   }
 
-  _ = shift.finish(:walk(:left))
+  _ = carry_out(edit shift, :walk(:left))
   expect shift.timed(:lift_pump) == (:lifted_pump, 3) and shift.pump is none
   expect shift.timed(:lift_pump) == (:refused(:on_barrow), 0)
 }
@@ -294,7 +288,7 @@ test "the hose is measured from the pump, and not from the worker" {
   )
 
   var shift = shift_at(site)
-  for order in [Order.hose(3), :walk(step)] { _ = shift.finish(order) }
+  carry_out_all(edit shift, [:hose(3), :walk(step)])
   expect shift.obey(:hose(2)) == outcome
 }
 
@@ -302,30 +296,30 @@ test "the pump can't stand on a grate or a cover, but its hose can be moved from
   (tile, cover) = each((town.grates[ridge_dip].tile, 1), (town.covers[0], 0))
   var shift = shift_at(tile)
   expect shift.timed(:hose(cover)) == (:refused(:on_ironwork), 0) and shift.pump is none
-  for order in [Order.walk(:right), :hose(1 - cover), :walk(:left)] { _ = shift.finish(order) }
+  carry_out_all(edit shift, [:walk(:right), :hose(1 - cover), :walk(:left)])
   expect shift.obey(:hose(cover)) == :moved_hose(cover)
 }
 
 test "the pump can't be reached over a park's wall" {
   var shift = shift_at(town.tile_at(3, 6))
-  expect shift.finish(:hose(2)) == :set_pump(2)
+  expect carry_out(edit shift, :hose(2)) == :set_pump(2)
   shift.worker = town.tile_at(3, 7)
   expect shift.obey(each(Order.hose(0), :lift_pump)) == :refused(:out_of_reach)
 }
 
 test "the pump and a sandbag share a doorstep, and each is lifted by its own order alone" {
   var shift = shift_at(town.doorsteps[1])
-  for order in each([Order.sandbag, :hose(0)], [:hose(0), :sandbag]) { _ = shift.finish(order) }
+  carry_out_all(edit shift, each([Order.sandbag, :hose(0)], [:hose(0), :sandbag]))
   expect shift.pump?.tile == shift.worker and shift.sandbags == [shift.worker]
   lift = each(Order.sandbag, :lift_pump)
-  _ = shift.finish(lift)
+  _ = carry_out(edit shift, lift)
   expect (shift.pump is none) == (lift == :lift_pump)
   expect shift.sandbags.is_empty() == (lift == :sandbag)
 }
 
 test "a pump order ends any listening, even if it's refused" {
   var shift = shift_at(town.covers[0] + 1)
-  _ = shift.finish(:listen)
+  _ = carry_out(edit shift, :listen)
   _ = shift.obey(each(Order.hose(0), :hose(8), :lift_pump))
   expect shift.listening_at is none
 }
@@ -333,8 +327,9 @@ test "a pump order ends any listening, even if it's refused" {
 test "a pump that's left alone drains its tile into its hose's pipe, and reveals nothing" {
   var pumping = shift_under(shift_at(town.doorsteps[1]), max_leaves)
   var idle = copy pumping
-  _ = pumping.finish(:hose(0))
-  expect pumping.finish(:walk(:left)) == :walked and pumping.finish(:walk(:right)) == :walked
+  _ = carry_out(edit pumping, :hose(0))
+  expect carry_out(edit pumping, :walk(:left)) == :walked
+    and carry_out(edit pumping, :walk(:right)) == :walked
   pumping.worker = town.covers[8]
   while pumping.beat < 500 { pumping.advance() }
   while idle.beat < 500 { idle.advance() }
@@ -347,7 +342,7 @@ test "a pump that's left alone drains its tile into its hose's pipe, and reveals
 
 test "the last beat's water stays with the pipe that it went into, wherever the hose goes next" {
   var shift = shift_under(shift_at(town.doorsteps[1]), max_leaves)
-  _ = shift.finish(:hose(0))
+  _ = carry_out(edit shift, :hose(0))
   while shift.beat < 500 { shift.advance() }
   (order, next) = each((Order.hose(1), some(CoverId(1))), (:lift_pump, none))
   _ = shift.obey(order)

@@ -1,3 +1,4 @@
+import ./playing { play_beat }
 import ./shift { Order, shift_knowing_all, shift_noting, shift_under }
 
 test "the news names grates and covers as the map does" {
@@ -27,11 +28,7 @@ test "the news never reads as a whole list of what feeds a burst, whatever has b
   set_time_limit(120s)
   var played = Shift.new(seed)
   while not played.is_over() {
-    played.advance()
-    if played.is_ready() and not orders.is_empty() {
-      _ = played.obey(orders[played.beat % orders.size])
-    }
-
+    play_beat(edit played, orders)
     if played.has_culvert_news() or played.flood.spouts.sum() == 0 { continue }
     for shift in [played, shift_knowing_all(played)] {
       burst = blame.for_nearest_burst(shift, shift.flood.signs()) else panic("no burst is told of")
