@@ -2,7 +2,7 @@
 // players give ordinary orders, and dawdle between jobs as a person would.
 import random
 import ./network
-import ./playing { carry_out }
+import ./playing { carry_out, run_to_end }
 import ./shift { Leaves, Order, Shift, stays_put }
 import ./town { CoverId, Direction, GrateId, Tile }
 import ./weather
@@ -160,7 +160,7 @@ fn play(habit: Habit, seed: u32, pumping: Pumping = :not_at_all) -> Shift {
     if next_job(habit, shift) is some(grate) { tend(edit shift, habit, grate) }
   }
 
-  while not shift.is_over() { shift.advance() }
+  run_to_end(edit shift)
   shift
 }
 

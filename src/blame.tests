@@ -1,4 +1,4 @@
-import ./playing { carry_out_all, play_beat }
+import ./playing { carry_out_all, idle_until, play_beat, run_to }
 import ./shift { Order, shift_knowing_all }
 
 fn blame_in(shift: Shift) -> Blame? { for_nearest_burst(shift, shift.flood.signs()) }
@@ -55,12 +55,6 @@ test "the blame matches a model all through a storm, with what's been found or w
   }
 }
 
-fn idle_until(seed: u32, beat: Size) -> Shift {
-  var shift = Shift.new(seed)
-  while shift.beat < beat { shift.advance() }
-  shift
-}
-
 test "a grate isn't blamed until its whole way to the manhole has been found" {
   // Grate b feeds manhole 2, which runs to manhole 3.
   shift = idle_until(10, 326)
@@ -89,9 +83,9 @@ test "the pump is blamed by way of the pipes above, but not until they've been f
 test "the pump is blamed for the shift's last beat, though the sweep has lifted it" {
   var shift = shift_knowing_all(Shift.new(1))
   carry_out_all(edit shift, [:walk(:right), :walk(:right), :pile, :pile, :pile])
-  while shift.beat < 1670 { shift.advance() }
+  run_to(edit shift, 1670)
   _ = shift.obey(:hose(1))
-  while not shift.is_swept() { shift.advance() }
+  run_to(edit shift, 1700)
   expect shift.pump is none and blame_in(shift) is some(Blame { cover: 1, has_pump: true, .. })
   shift.advance()
   expect blame_in(shift)?.has_pump != true

@@ -1,4 +1,4 @@
-import ./shift { Shift }
+import ./playing { idle_to_end }
 
 fn card_has(report: Report, line: Str) -> Bool {
   draw_report(report).text().lines().any(row => row.words().list().join(" ") == "│ {line} │")
@@ -40,9 +40,7 @@ test "every verdict fits on the card" {
 
 test "with no orders, both columns have the storm's final figures, and there are no stars" {
   (seed, dry, damage, late) = each((u32(43), 2, "6,896", 179), (5, 5, "6,000", 0))
-  var idle = Shift.new(seed)
-  while not idle.is_over() { idle.advance() }
-  report = Report.new(idle)
+  report = Report.new(idle_to_end(seed))
   expect card_has(report, "☆ ☆ ☆ ☆ ☆")
   expect card_has(report, "Dry cellars {dry} of 17 {dry} of 17")
   expect card_has(report, "Water in cellars {damage} {damage}")

@@ -1,4 +1,4 @@
-import ./playing { carry_out }
+import ./playing { carry_out, idle_until }
 import ./shift { shift_knowing_all }
 
 fn panel_text(shift: Shift) -> Text { draw(shift, shift.flood.signs()).text() }
@@ -21,11 +21,7 @@ test "the four places on the panel add up to the rain" {
   }
 }
 
-fn panel_after(beats: Size) -> Text {
-  var shift = Shift.new(43)
-  for _ in 0..beats { shift.advance() }
-  panel_text(shift)
-}
+fn panel_after(beats: Size) -> Text { panel_text(idle_until(43, beats)) }
 
 test "at the sweep of storm 43, the panel says how much of the streets' water is stored" {
   expect panel_after(1700).lines()[3..10].join("\n") == """

@@ -1,4 +1,4 @@
-import ./playing { carry_out_all }
+import ./playing { carry_out_all, idle_to_end, idle_until, run_to, run_to_end }
 
 fn verdict_for(damage: Units, idle_damage: Units) -> Verdict {
   Report {
@@ -22,22 +22,19 @@ test "only dry cellars are perfect" {
 }
 
 test "doing nothing comes out just the same as staying in bed" {
-  var idle = Shift.new(7)
-  while not idle.is_over() { idle.advance() }
-  report = Report.new(idle)
+  report = Report.new(idle_to_end(7))
   expect report.damage == report.idle_damage and report.verdict() == :useless
 }
 
 test "the figures for nobody at work don't depend on the worker" {
-  var worked = Shift.new(2), idle = Shift.new(2)
+  var worked = Shift.new(2), idle = idle_until(2, 1700)
 
   // This sandbag is on a doorstep in Ridge Road's dip.
   carry_out_all(edit worked, [:walk(:right), :walk(:right), :sandbag])
-  while worked.beat < 1700 { worked.advance() }
-  while idle.beat < 1700 { idle.advance() }
+  run_to(edit worked, 1700)
   (at_sweep, idle_at_sweep) = (worked.flood.cellars.sum(), idle.flood.cellars.sum())
-  while not worked.is_over() { worked.advance() }
-  while not idle.is_over() { idle.advance() }
+  run_to_end(edit worked)
+  run_to_end(edit idle)
   report = Report.new(worked)
   expect report.idle_damage == idle.flood.cellars.sum() and report.idle_damage != report.damage
   expect report.idle_dry_cellars == idle.flood.dry_cellars()

@@ -1,5 +1,5 @@
 import ./palette { invisible_marks }
-import ./playing { carry_out_all, play_beat }
+import ./playing { carry_out_all, play_beat, run_to }
 import ./shift { Order, shift_deepened, shift_knowing_all, shift_soaked }
 
 fn text_at(frame: Frame, column: Int, row: Int, size: Size) -> Text {
@@ -129,7 +129,7 @@ test "after any three pump orders, the river tells of the last beat, and the pum
 
   // The pump stands in a puddle, or on a sandbag that keeps it dry.
   if each(false, true) { _ = shift.obey(:sandbag) }
-  while shift.beat < 330 { shift.advance() }
+  run_to(edit shift, 330)
 
   var last_hose: town.CoverId? = none, last_moved = 0
   for _ in 0..3 {

@@ -1,5 +1,5 @@
 import ./network { Outlet }
-import ./playing { carry_out, carry_out_all }
+import ./playing { carry_out, carry_out_all, idle_until, run_to, run_to_end }
 
 const ridge_dip = 1
 
@@ -68,7 +68,7 @@ test "a turn that's one tile out finds the lane, and one that's two out doesn't"
 test "wading takes twice as long" {
   var shift = shift_at(town.tile_at(13, 2))
   shift.leaves[ridge_dip] = max_leaves
-  for _ in 0..400 { shift.advance() }
+  run_to(edit shift, 400)
   expect carry_out(edit shift, :walk(:right)) == :waded and shift.beat == 402
 }
 
@@ -89,7 +89,7 @@ test "a rake doesn't reach two tiles, or over a park's wall" {
 test "raking a choked grate empties its street" {
   var shift = shift_at(town.grates[ridge_dip].tile)
   shift.leaves[ridge_dip] = max_leaves
-  for _ in 0..440 { shift.advance() }
+  run_to(edit shift, 440)
   expect shift.flood.streets[shift.worker] > flood.sill_height
   while carry_out(edit shift, :rake) is :raked(_) {}
   for _ in 0..100 { shift.advance() }
@@ -97,8 +97,7 @@ test "raking a choked grate empties its street" {
 }
 
 test "left alone, the grates choke until the sweep, and nothing moves after the storm's end" {
-  var shift = Shift.new(1)
-  for _ in 1..shift_beats { shift.advance() }
+  var shift = idle_until(1, shift_beats - 1)
   expect shift.leaves.count(leaves => leaves == max_leaves) > town.grate_count / 2
   expect shift.is_ready()
   while not shift.is_over() {
@@ -112,10 +111,9 @@ test "left alone, the grates choke until the sweep, and nothing moves after the 
 }
 
 test "leaves go on falling through the dry spell" {
-  var shift = Shift.new(1)
-  for _ in 0..1600 { shift.advance() }
+  var shift = idle_until(1, 1600)
   shift.leaves = [0; town.grate_count]
-  for _ in 1601..shift_beats { shift.advance() }
+  run_to(edit shift, shift_beats - 1)
   expect shift.leaves.any(leaves => leaves > 0)
 }
 
@@ -124,23 +122,22 @@ fn Shift.account(self) -> [Int; 4] {
 }
 
 test "left alone, storm 43 is over 1,461 beats after the sweep" {
-  var shift = Shift.new(43)
-  for _ in 0..1700 { shift.advance() }
+  var shift = idle_until(43, 1700)
   expect shift.account() == [81_657, 0, 6_717, 33_891] and shift.flood.dry_cellars() == 3
   expect shift.is_swept() and not shift.is_over()
-  while not shift.is_over() { shift.advance() }
+  run_to_end(edit shift)
   expect shift.beat == 1700 + 1461
   expect shift.account() == [732, 0, 6_896, 114_637] and shift.flood.dry_cellars() == 2
 }
 
 test "the worker changes neither the pipes nor the weather" (seed: Seed, orders: List<Order>) {
-  var worked = Shift.new(seed), idle = Shift.new(seed)
+  var worked = Shift.new(seed)
   for order in orders {
     if worked.is_ready() { _ = carry_out(edit worked, order) }
     expect town.terrain[worked.worker].is_open
   }
 
-  while idle.beat < worked.beat { idle.advance() }
+  var idle = idle_until(seed, worked.beat)
   expect worked.flood.network == Shift.new(seed).flood.network
   expect worked.flood.fallen == idle.flood.fallen and worked.wind.next() == idle.wind.next()
 }
@@ -331,8 +328,8 @@ test "a pump that's left alone drains its tile into its hose's pipe, and reveals
   expect carry_out(edit pumping, :walk(:left)) == :walked
     and carry_out(edit pumping, :walk(:right)) == :walked
   pumping.worker = town.covers[8]
-  while pumping.beat < 500 { pumping.advance() }
-  while idle.beat < 500 { idle.advance() }
+  run_to(edit pumping, 500)
+  run_to(edit idle, 500)
 
   // Manhole 1 has the culvert, and every grate is choked.
   expect pumping.total_pumped > 1000 and pumping.flood.river == pumping.total_pumped
@@ -343,7 +340,7 @@ test "a pump that's left alone drains its tile into its hose's pipe, and reveals
 test "the last beat's water stays with the pipe that it went into, wherever the hose goes next" {
   var shift = shift_under(shift_at(town.doorsteps[1]), max_leaves)
   _ = carry_out(edit shift, :hose(0))
-  while shift.beat < 500 { shift.advance() }
+  run_to(edit shift, 500)
   (order, next) = each((Order.hose(1), some(CoverId(1))), (:lift_pump, none))
   _ = shift.obey(order)
   expect shift.pump?.hose == next and shift.flood.pumped > 0 and shift.flood.pumped_into == 0

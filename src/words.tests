@@ -1,4 +1,4 @@
-import ./playing { play_beat }
+import ./playing { idle_until, play_beat }
 import ./shift { Order, shift_knowing_all, shift_noting, shift_under }
 
 test "the news names grates and covers as the map does" {
@@ -65,8 +65,7 @@ test "a pipe sounds half full or more when it rattles, and full when it bursts" 
 }
 
 test "the advice for the dry spell fits the screen, alone or beside the longest finding" {
-  var shift = Shift.new(1)
-  while shift.beat < weather.rain_beats { shift.advance() }
+  shift = idle_until(1, weather.rain_beats)
   advice = "Let the water down before the sweep."
   expect news(shift_noting(shift, none), shift.flood.signs()) == advice
   line = news(shift_noting(shift, :outlet(7, :river)), shift.flood.signs())
