@@ -1,5 +1,4 @@
-import random
-import ./network { Pipe, culvert_of, network_of }
+import ./network { Pipe, culvert_of, network_for, network_of }
 
 fn streets_with(tile: Tile, depth: Units) -> ByTile {
   var streets: ByTile = [0; town.tile_count]
@@ -11,10 +10,7 @@ fn in_basins(streets: [Units]) -> Int {
   town.open_tiles.sum(tile => if town.terrain[tile].is_basin() { streets[tile] } else { 0 })
 }
 
-fn flood_for(seed: u32) -> Flood {
-  var rng = random.new(seed)
-  Flood.new(Network.new(edit rng))
-}
+fn flood_for(seed: u32) -> Flood { Flood.new(network_for(seed)) }
 
 // The same water in other pipes, which have to hold as much.
 pub fn flood_over(flood: Flood, network: Network) -> Flood { Flood { ..flood, network } }
@@ -82,7 +78,7 @@ test "clearing a ponded street's grate makes a manhole rattle, and then burst" {
 }
 
 test "a full pipe holds, and one more unit comes out at its own cover" {
-  network = flood_for(1).network
+  network = network_for(1)
   cover = each(0..town.cover_count)
   extra = each(0, 1)
   var pipes: ByCover = [0; town.cover_count], streets = streets_with(0, 0)
@@ -111,7 +107,7 @@ test "in a whole beat, a pipe that's fed to the brim holds, and any more lands o
 }
 
 test "a pipe passes its flow to its own outlet" {
-  network = flood_for(1).network
+  network = network_for(1)
   cover = each(0..town.cover_count)
   pipe = network.pipes[cover]
   var pipes: ByCover = [0; town.cover_count]
@@ -180,7 +176,7 @@ fn ponded(network: Network) -> Flood {
 }
 
 test "the pump fills a small pipe, which rattles after 10 beats and bursts in the 20th" {
-  laid = flood_for(1).network
+  laid = network_for(1)
   var pipes = copy laid.pipes
   pipes[3] = Pipe { ..pipes[3], flow: 10, capacity: 380 }
   var flood = ponded(network_of(pipes, laid.feeds))
@@ -197,7 +193,7 @@ test "the pump fills a small pipe, which rattles after 10 beats and bursts in th
 }
 
 test "what's pumped into the culvert reaches the river in the same beat" {
-  var flood = ponded(flood_for(u32(each(0..10))).network)
+  var flood = ponded(network_for(u32(each(0..10))))
   pump = Pump { tile: in_chapel_lot, hose: culvert_of(flood.network) }
   stored = flood.stored()
   for beat in 1..=20 {

@@ -1,4 +1,5 @@
-fn network_for(seed: u32) -> Network {
+// The pipes that are laid for the storm with this number.
+pub fn network_for(seed: u32) -> Network {
   var rng = random.new(seed)
   Network.new(edit rng)
 }

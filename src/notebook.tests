@@ -1,9 +1,8 @@
-import random
+import ./network { network_for }
 
 // In this network, cover 1 takes grate b and runs to cover 3, and so does cover 2 with grate c.
 fn flood_after(beats: Size, rain: Size, intake: Size) -> Flood {
-  var rng = random.new(41)
-  var flood = Flood.new(Network.new(edit rng))
+  var flood = Flood.new(network_for(41))
   for _ in 0..beats { flood.advance(rain, [intake; town.grate_count], []) }
   flood
 }

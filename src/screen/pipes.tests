@@ -1,6 +1,6 @@
 // The screen shows the pipes that have been found, and no others.
 import ../app { app_over }
-import ../network { Network, network_of }
+import ../network { Network, network_for, network_of }
 import ../shift { Shift }
 import ./player { Player }
 
@@ -22,7 +22,7 @@ fn opening_screen(seed: u32) -> Text {
 // Keeps what the notebook has, and each pipe's capacity so that the same covers rattle. The rest
 // comes from another storm.
 fn rewired(shift: Shift, seed: u32) -> Network {
-  other = Shift.new(seed).flood.network
+  other = network_for(seed)
   var feeds = copy other.feeds, pipes = copy other.pipes
   for grate, found in shift.notebook.feeds { feeds[grate] = found else feeds[grate] }
   for cover, edit pipe in pipes {
