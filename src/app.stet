@@ -1,7 +1,7 @@
 // The state of the interface around a storm. It knows nothing about keys or drawing.
 import ./flood
 import ./report { Report }
-import ./shift { Order, Outcome, Seed, Shift, Tool }
+import ./shift { Order, Outcome, Refusal, Seed, Shift }
 
 // Enough for a few quick taps, and too few for the worker to run on after the player has stopped.
 const max_waiting = 3
@@ -12,7 +12,7 @@ pub const beats_per_hurry = 5
 // A refusal takes no time, so without this the next order would replace it before it was drawn.
 const refusal_beats = 12
 
-pub data Refusal { tool: Tool, outcome: Outcome, shown_until: Size }
+pub data HeldRefusal { reason: Refusal, shown_until: Size }
 
 // The storm moves on only while the player is working.
 pub type Phase = briefing | working | paused | over(Report)
@@ -21,7 +21,7 @@ pub type App {
   pub readonly phase: Phase = :briefing,
   pub readonly shift: Shift,
   pub readonly last_outcome: Outcome = :walked,
-  pub readonly refusal: Refusal? = none,  // the newest, unless its tool has worked since
+  pub readonly refusal: HeldRefusal? = none,  // the newest, unless its tool has worked since
   pub shows_pipes: Bool = false,
   waiting: List<Order> = [],
 }
@@ -32,9 +32,6 @@ pub type App {
 
   // The screen says how full a pipe is only while the worker is listening to it.
   claim if @last_outcome is :knelt(cover) { @shift.listening_at == cover }
-
-  // Nothing but a refusal is ever shown in place of the last outcome.
-  claim if @refusal is some(refusal) { refusal.outcome.is_tool_refusal() }
 
   // No order is left waiting after the sweep.
   claim if @shift.is_swept() { @waiting.is_empty() }
@@ -87,7 +84,7 @@ pub fn App.hurry(edit self) {
 
 // What the line about the worker tells of.
 pub fn App.shown_outcome(self) -> Outcome {
-  if @refusal is some(refusal) and @shift.beat < refusal.shown_until { return refusal.outcome }
+  if @refusal is some(held) and @shift.beat < held.shown_until { return :refused(held.reason) }
   @last_outcome
 }
 
@@ -125,10 +122,9 @@ fn App.work(edit self) {
     means_listen = order == :rake and @shift.cover_in_reach() is not none
     @last_outcome = @shift.obey(if means_listen { :listen } else { order })
 
-    tool = shift.tool_for(order) else continue
-    if @last_outcome.is_tool_refusal() {
-      @refusal = Refusal { tool, outcome: @last_outcome, shown_until: @shift.beat + refusal_beats }
-    } else if @refusal?.tool == tool {
+    if @last_outcome is :refused(reason) {
+      @refusal = HeldRefusal { reason, shown_until: @shift.beat + refusal_beats }
+    } else if @refusal is some(held) and held.reason.is_overtaken_by(@last_outcome) {
       @refusal = none
     }
   }

@@ -55,32 +55,32 @@ pub type Outcome =
   | no_grate
   | laid_sandbag
   | lifted_sandbag
-  | no_sandbag
-  | on_ironwork
   | knelt(CoverId)
   | no_cover
   | set_pump(CoverId)
   | moved_hose(CoverId)
   | lifted_pump
-  | refused(PumpRefusal)
+  | refused(Refusal)
 
-pub type PumpRefusal =
-  | on_ironwork
+// Why an order for a sandbag or the pump wasn't carried out. The player mustn't miss these, as they
+// would walk on without the tool in place.
+pub type Refusal =
+  | no_sandbag
+  | sandbag_on_ironwork
+  | pump_on_ironwork
   | too_far(CoverId, tiles: Int)
   | hose_already_in(CoverId)
   | out_of_reach
   | on_barrow
 
-// The pump and the sandbags are the tools whose refusals the player mustn't miss.
-pub type Tool = pump | sandbags
-
-pub table tool_for(order: Order) -> Tool? {
-  :hose(_) or :lift_pump                => :pump
-  :sandbag                              => :sandbags
-  :walk(_) or :rake or :pile or :listen => none
+// Whether this later outcome shows that the same tool has now worked.
+pub fn Refusal.is_overtaken_by(self, later: Outcome) -> Bool {
+  match self {
+    :no_sandbag | :sandbag_on_ironwork => later is :laid_sandbag | :lifted_sandbag
+    :pump_on_ironwork | :too_far(_, _) | :hose_already_in(_) | :out_of_reach | :on_barrow =>
+      later is :set_pump(_) | :moved_hose(_) | :lifted_pump
+  }
 }
-
-pub fn Outcome.is_tool_refusal(self) -> Bool { self is :refused(_) | :no_sandbag | :on_ironwork }
 
 fn beats_taken(outcome: Outcome) -> Size {
   match outcome {
@@ -88,14 +88,7 @@ fn beats_taken(outcome: Outcome) -> Size {
     :waded | :raked(_) | :piled(_) => 2
     :laid_sandbag | :lifted_sandbag | :knelt(_) | :lifted_pump => 3
     :set_pump(_) | :moved_hose(_) => 6
-    :blocked
-      | :already_clear(_)
-      | :already_choked(_)
-      | :no_grate
-      | :no_sandbag
-      | :on_ironwork
-      | :no_cover
-      | :refused(_) => 0
+    :blocked | :already_clear(_) | :already_choked(_) | :no_grate | :no_cover | :refused(_) => 0
   }
 }
 
@@ -380,8 +373,8 @@ fn Shift.move_sandbag(edit self) -> Outcome {
     return :lifted_sandbag
   }
 
-  if town.is_ironwork(@worker) { return :on_ironwork }
-  if @barrow == 0 { return :no_sandbag }
+  if town.is_ironwork(@worker) { return :refused(:sandbag_on_ironwork) }
+  if @barrow == 0 { return :refused(:no_sandbag) }
   @barrow -= 1
   @sandbags.push(@worker)
   :laid_sandbag
@@ -395,7 +388,7 @@ fn Shift.put_hose_in(edit self, cover: CoverId) -> Outcome {
     if not @can_reach(pump.tile) { return :refused(:out_of_reach) }
     if pump.hose == cover { return :refused(:hose_already_in(cover)) }
   } else if town.is_ironwork(@worker) {
-    return :refused(:on_ironwork)
+    return :refused(:pump_on_ironwork)
   }
 
   tile = @pump?.tile else @worker

@@ -150,7 +150,7 @@ test "sandbags run out, and can be lifted and laid again" {
   }
 
   shift.worker = town.tile_at(2, 17)
-  expect carry_out(edit shift, :sandbag) == :no_sandbag
+  expect carry_out(edit shift, :sandbag) == :refused(:no_sandbag)
   _ = carry_out(edit shift, :walk(:left))
   expect carry_out(edit shift, :sandbag) == :lifted_sandbag and shift.barrow == 1
   expect carry_out(edit shift, :sandbag) == :laid_sandbag
@@ -160,7 +160,7 @@ test "sandbags run out, and can be lifted and laid again" {
 
 test "a sandbag can't go on a grate or a cover" {
   var shift = shift_at(each(town.covers[0], town.grates[0].tile))
-  expect shift.obey(:sandbag) == :on_ironwork and shift.barrow == sandbag_count
+  expect shift.obey(:sandbag) == :refused(:sandbag_on_ironwork) and shift.barrow == sandbag_count
 }
 
 test "every house can be sandbagged" {
@@ -292,7 +292,7 @@ test "the hose is measured from the pump, and not from the worker" {
 test "the pump can't stand on a grate or a cover, but its hose can be moved from one" {
   (tile, cover) = each((town.grates[ridge_dip].tile, 1), (town.covers[0], 0))
   var shift = shift_at(tile)
-  expect shift.timed(:hose(cover)) == (:refused(:on_ironwork), 0) and shift.pump is none
+  expect shift.timed(:hose(cover)) == (:refused(:pump_on_ironwork), 0) and shift.pump is none
   carry_out_all(edit shift, [:walk(:right), :hose(1 - cover), :walk(:left)])
   expect shift.obey(:hose(cover)) == :moved_hose(cover)
 }

@@ -3,7 +3,7 @@ import ./blame { Blame }
 import ./flood { Signs }
 import ./network
 import ./notebook { Finding, Notebook }
-import ./shift { Leaves, Outcome, PumpRefusal, Shift, hose_length, intake }
+import ./shift { Leaves, Outcome, Refusal, Shift, hose_length, intake }
 import ./town { CoverId, GrateId }
 import ./weather
 
@@ -20,8 +20,6 @@ pub fn status(shift: Shift, outcome: Outcome) -> Text {
     :no_cover => "There's no manhole cover within reach."
     :laid_sandbag => "You lay a sandbag. Water can't pass until it's deep."
     :lifted_sandbag => "You heave the sandbag back onto your barrow."
-    :no_sandbag => "Your barrow is empty. Fetch a sandbag that you laid earlier."
-    :on_ironwork => "A sandbag won't sit on a grate or a cover."
     :set_pump(cover) => "You set the pump down, with its hose in manhole {town.cover_label(cover)}. Press 0 to lift it."
     :moved_hose(cover) => "You move the hose to manhole {town.cover_label(cover)}."
     :lifted_pump => "You heave the pump back onto your barrow."
@@ -29,9 +27,11 @@ pub fn status(shift: Shift, outcome: Outcome) -> Text {
   }
 }
 
-fn explain(refusal: PumpRefusal) -> Text {
+fn explain(refusal: Refusal) -> Text {
   match refusal {
-    :on_ironwork => "The pump won't stand on a grate or a cover."
+    :no_sandbag => "Your barrow is empty. Fetch a sandbag that you laid earlier."
+    :sandbag_on_ironwork => "A sandbag won't sit on a grate or a cover."
+    :pump_on_ironwork => "The pump won't stand on a grate or a cover."
     :too_far(cover, tiles) => "Manhole {town.cover_label(cover)} is {tiles} tiles from the pump, and the hose only reaches {hose_length}."
     :hose_already_in(cover) => "The hose is in manhole {town.cover_label(cover)} already."
     :out_of_reach => "The pump is out of reach. Go back to where you set it down."
