@@ -1,4 +1,5 @@
-// The state of the interface around a storm. It knows nothing about keys or drawing.
+// The state of the interface around a storm: its phase, the orders that are waiting, and the last
+// refusal. view.stet turns keys into orders, and this decides what a held key and Space come to.
 import ./flood
 import ./report { Report }
 import ./shift { Order, Outcome, Refusal, Seed, Shift }
@@ -21,7 +22,7 @@ pub type App {
   pub readonly phase: Phase = :briefing,
   pub readonly shift: Shift,
   pub readonly last_outcome: Outcome = :walked,
-  pub readonly refusal: HeldRefusal? = none,  // the newest, unless its tool has worked since
+  pub readonly refusal: HeldRefusal? = none,
   pub shows_pipes: Bool = false,
   waiting: List<Order> = [],
 }
@@ -115,17 +116,27 @@ pub fn App.start_storm(edit self, seed: Seed) {
   self = App { phase: :working, shift: Shift.new(seed) }
 }
 
+// Carries out the orders that are waiting, until one of them keeps the worker busy.
 fn App.work(edit self) {
   while @shift.is_ready() and not @waiting.is_empty() {
-    // One key both rakes and listens. Which it means depends on where the worker has got to by now.
-    order = @waiting.remove(0)
-    means_listen = order == :rake and @shift.cover_in_reach() is not none
-    @last_outcome = @shift.obey(if means_listen { :listen } else { order })
-
-    if @last_outcome is :refused(reason) {
-      @refusal = HeldRefusal { reason, shown_until: @shift.beat + refusal_beats }
-    } else if @refusal is some(held) and held.reason.is_overtaken_by(@last_outcome) {
-      @refusal = none
-    }
+    order = meaning_of(@waiting.remove(0), @shift)
+    @last_outcome = @shift.obey(order)
+    @refusal = refusal_after(@refusal, @last_outcome, @shift.beat)
   }
+}
+
+// Space both rakes and listens. Which it means depends on where the worker has got to when its turn
+// comes, so it waits as an order to rake.
+fn meaning_of(order: Order, shift: Shift) -> Order {
+  if order == :rake and shift.cover_in_reach() is not none { :listen } else { order }
+}
+
+// The newest refusal is held, unless its tool has worked since.
+fn refusal_after(earlier: HeldRefusal?, outcome: Outcome, beat: Size) -> HeldRefusal? {
+  if outcome is :refused(reason) {
+    return HeldRefusal { reason, shown_until: beat + refusal_beats }
+  }
+
+  held = try earlier
+  if held.reason.is_overtaken_by(outcome) { none } else { held }
 }
