@@ -99,9 +99,17 @@ pub fn Notebook.complete(network: Network) -> Notebook {
   notebook
 }
 
+// One beat of watching from the tile `eye`, and of listening if there's an ear to a cover. It
+// returns the newer of what those found.
+pub fn Notebook.gather_clues(edit self, flood: Flood, eye: Tile, ear: CoverId?) -> Finding? {
+  seen = @watch(flood, eye)
+  cover = ear else return seen
+  @listen(flood, cover) else seen
+}
+
 // One beat with an ear to a cover. It gives the pipe's flow and outlet first, and then the grates
 // that are running into it, one at a time.
-pub fn Notebook.listen(edit self, flood: Flood, cover: CoverId) -> Finding? {
+fn Notebook.listen(edit self, flood: Flood, cover: CoverId) -> Finding? {
   claim if (old self).is_true_of(flood.network) { @is_true_of(flood.network) and @keeps(old self) }
   claim @is_earned_since(old self, flood, cover, none)
   claim @flows[cover] is not none and @outlets[cover] is not none
@@ -115,7 +123,7 @@ pub fn Notebook.listen(edit self, flood: Flood, cover: CoverId) -> Finding? {
 }
 
 // One beat of watching the covers in sight. A rattle gives away what's running into its pipe.
-pub fn Notebook.watch(edit self, flood: Flood, worker: Tile) -> Finding? {
+fn Notebook.watch(edit self, flood: Flood, worker: Tile) -> Finding? {
   claim if (old self).is_true_of(flood.network) { @is_true_of(flood.network) }
   claim @keeps(old self) and @is_earned_since(old self, flood, none, worker)
   claim if result is some(clue) { @has(clue) }

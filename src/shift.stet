@@ -41,6 +41,17 @@ pub const hose_length = 12
 // The news of the culvert stays up this long. Its grates are heard in the very next beats.
 const culvert_news_beats = 30
 
+// The finding that the player was last told of.
+pub type News { pub readonly latest: Finding? = none, held_until: Size = 0 }
+
+fn News.is_held(self, beat: Size) -> Bool { beat < @held_until }
+
+fn News.announce(edit self, finding: Finding, beat: Size) {
+  if @is_held(beat) { return }
+  @latest = finding
+  if finding.is_culvert() { @held_until = beat + culvert_news_beats }
+}
+
 pub type Order = walk(Direction) | rake | pile | sandbag | listen | hose(CoverId) | lift_pump
 
 // What came of an order.
@@ -103,10 +114,9 @@ pub type Shift {
   pub readonly pump: Pump? = none,            // which is none while it's on the barrow
   pub readonly total_pumped: flood.Units = 0,
   pub readonly notebook: Notebook = Notebook.new(),
-  pub readonly latest_finding: Finding? = none,
+  pub readonly news: News = News {},
   pub readonly listening_at: CoverId? = none,     // which lasts until any other order
   pub readonly damage_at_sweep: flood.Units = 0,  // the water in the cellars then
-  news_held_until: Size = 0,
   busy_until: Size = 0,
   has_settled: Bool = false,
 
@@ -160,7 +170,7 @@ pub type Shift {
 
   // Only a beat adds to the notebook, and the news is always something that's in it.
   claim every method except [advance] { @notebook == old @notebook }
-  claim if @latest_finding is some(finding) { @notebook.has(finding) }
+  claim if @news.latest is some(finding) { @notebook.has(finding) }
 
   // The worker only listens at a cover that's underfoot or a step away.
   claim if @listening_at is some(cover) { town.distance(@worker, town.covers[cover]) <= 1 }
@@ -181,7 +191,7 @@ pub fn Shift.new(seed: Seed) -> Shift {
 
 pub fn Shift.is_swept(self) -> Bool { @beat >= shift_beats }
 pub fn Shift.is_over(self) -> Bool { @has_settled }
-pub fn Shift.has_culvert_news(self) -> Bool { @beat < @news_held_until }
+pub fn Shift.has_culvert_news(self) -> Bool { @news.is_held(@beat) }
 
 // Lets one beat pass.
 pub fn Shift.advance(edit self) {
@@ -224,16 +234,8 @@ pub fn Shift.advance(edit self) {
   }
 
   @beat += 1
-
-  if @notebook.watch(@flood, @worker) is some(seen) and @beat >= @news_held_until {
-    @latest_finding = seen
-  }
-
-  if @listening_at is some(cover)
-      and @notebook.listen(@flood, cover) is some(heard)
-      and @beat >= @news_held_until {
-    @latest_finding = heard
-    if heard.is_culvert() { @news_held_until = @beat + culvert_news_beats }
+  if @notebook.gather_clues(@flood, @worker, @listening_at) is some(finding) {
+    @news.announce(finding, @beat)
   }
 
   // The sweep follows the beat, so a listener still hears the last one.

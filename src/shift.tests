@@ -11,8 +11,8 @@ pub fn shift_over(shift: Shift, network: Network) -> Shift {
 }
 
 // The same moment of a storm, with other news.
-pub fn shift_noting(shift: Shift, latest_finding: Finding?) -> Shift {
-  Shift { ..shift, latest_finding }
+pub fn shift_noting(shift: Shift, latest: Finding?) -> Shift {
+  Shift { ..shift, news: News { ..shift.news, latest } }
 }
 
 // The same moment of a storm, with a full notebook.
@@ -173,7 +173,7 @@ test "the worker listens until the next order" {
   shift.leaves[ridge_dip] = 0
   expect carry_out(edit shift, :listen) == :knelt(0) and shift.notebook.outlets[0] == :cover(2)
   for _ in 0..30 { shift.advance() }
-  expect shift.latest_finding == :feed(ridge_dip, 0)
+  expect shift.news.latest == :feed(ridge_dip, 0)
   _ = carry_out(edit shift, :walk(:right))
   expect shift.listening_at is none
 }
@@ -183,12 +183,12 @@ test "no other finding takes the culvert's place in the news for 30 beats" {
   _ = shift.obey(:listen)
   wait = each(1, 29, 30)
   for _ in 0..wait { shift.advance() }
-  expect shift.latest_finding == :outlet(0, :river)
+  expect shift.news.latest == :outlet(0, :river)
 
   shift = Shift { ..shift, worker: town.covers[1], listening_at: 1 }
   shift.advance()
   expect shift.notebook.outlets[1] == :cover(3)
-  expect shift.latest_finding == if wait < 30 { :outlet(0, :river) } else { :outlet(1, :cover(3)) }
+  expect shift.news.latest == if wait < 30 { :outlet(0, :river) } else { :outlet(1, :cover(3)) }
 }
 
 test "all storm long, a worker who only watches gets at most a clue for six beats of rattling" {
@@ -198,7 +198,7 @@ test "all storm long, a worker who only watches gets at most a clue for six beat
     earlier = copy shift
     shift.advance()
     if shift.is_over() {
-      expect (earlier.latest_finding is not none) == beats_rattled.any(beats => beats >= 6)
+      expect (earlier.news.latest is not none) == beats_rattled.any(beats => beats >= 6)
       expect earlier.notebook.flows.all(flow => flow is none)
       expect not earlier.notebook.outlets.has(Outlet.river)
       expect shift.notebook.flows.all(flow => flow is not none)

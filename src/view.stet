@@ -165,7 +165,7 @@ pub spec fn look_alike(one: Shift, other: Shift) -> Bool {
     and one.sandbags == other.sandbags
     and one.pump == other.pump
     and one.notebook == other.notebook
-    and one.latest_finding == other.latest_finding
+    and one.news.latest == other.news.latest
     and one.has_culvert_news() == other.has_culvert_news()
     and one.flood.fallen == other.flood.fallen
     and one.flood.streets == other.flood.streets

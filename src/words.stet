@@ -118,7 +118,7 @@ fn describe_burst(burst: Blame) -> Text {
 fn usual_news(shift: Shift) -> Text {
   claim result.char_count() <= 79
 
-  finding = shift.latest_finding.map(describe_finding)
+  finding = shift.news.latest.map(describe_finding)
   if shift.beat < weather.rain_beats {
     return finding
       else "Listen at a manhole cover ● to learn where its pipe runs, and what it carries."

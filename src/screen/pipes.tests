@@ -94,7 +94,7 @@ test "while the water runs after the sweep, m shows only the pipes that have bee
   player.press("qm")
   notebook = player.app.shift.notebook
   expect notebook.outlets.has(none) and notebook.flows.all(flow => flow is none)
-  expect player.sees_pipes() == (player.app.shift.latest_finding is not none)
+  expect player.sees_pipes() == (player.app.shift.news.latest is not none)
   other = app_over(player.app, rewired(player.app.shift, 2))
   var twin = Player.of(other)
   expect twin.screen() == player.screen()
