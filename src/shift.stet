@@ -15,6 +15,7 @@ pub const shift_beats = 1700
 // The armfuls of leaves on a grate.
 pub const max_leaves = 3
 pub type Leaves = Int where 0 <= it <= max_leaves
+pub type LeavesByGrate = [Leaves; town.grate_count]
 
 // The most that a grate swallows in a beat.
 pub table intake(leaves: Leaves) -> Size {
@@ -24,7 +25,7 @@ pub table intake(leaves: Leaves) -> Size {
   3 => 0
 }
 
-fn intakes(leaves: [Leaves; town.grate_count]) -> flood.ByGrate {
+fn intakes(leaves: LeavesByGrate) -> flood.ByGrate {
   var amounts: flood.ByGrate = [0; town.grate_count]
   for grate, armfuls in leaves { amounts[grate] = intake(armfuls) }
   amounts
@@ -103,11 +104,13 @@ fn beats_taken(outcome: Outcome) -> Size {
   }
 }
 
+// The claims, here and in the other modules, spell out figures such as 1700, 30 and 12 on purpose.
+// If they named the code's constants, a change to one would pass unnoticed, and not fail a proof.
 pub type Shift {
   pub readonly seed: Seed,
   pub readonly beat: Size = 0,
   pub readonly flood: Flood,
-  pub readonly leaves: [Leaves; town.grate_count],
+  pub readonly leaves: LeavesByGrate,
   pub readonly worker: Tile = town.tile_at(10, 2),
   pub readonly barrow: Size = sandbag_count,  // the sandbags that the worker has to hand
   pub readonly sandbags: List<Tile> = [],     // where the others lie
@@ -181,7 +184,7 @@ pub fn Shift.new(seed: Seed) -> Shift {
 
   var rng = random.new(seed)
   network = Network.new(edit rng)
-  var leaves: [Leaves; town.grate_count] = [0; town.grate_count]
+  var leaves: LeavesByGrate = [0; town.grate_count]
   for id, grate in town.grates {
     if grate.site != :basin { leaves[id] = rng.below(max_leaves) }
   }
@@ -193,7 +196,8 @@ pub fn Shift.is_swept(self) -> Bool { @beat >= shift_beats }
 pub fn Shift.is_over(self) -> Bool { @has_settled }
 pub fn Shift.has_culvert_news(self) -> Bool { @news.is_held(@beat) }
 
-// Lets one beat pass.
+// Lets one beat pass. Its steps take only the fields that they change, since the type's claims
+// don't hold between them.
 pub fn Shift.advance(edit self) {
   claim if (old self).is_over() { identical(self, old self) } else { @beat == old @beat + 1 }
   claim @worker == old @worker and (@is_swept() or @listening_at == old @listening_at)
@@ -224,11 +228,7 @@ pub fn Shift.advance(edit self) {
   if @is_swept() {
     @has_settled = @flood.settle(intakes(@leaves), @sandbags)
   } else {
-    if @wind.below(beats_per_gust) == 0 {
-      grate = @wind.below(town.grate_count)
-      if @leaves[grate] < max_leaves { @leaves[grate] += 1 }
-    }
-
+    blow_leaves(edit @wind, edit @leaves)
     @flood.advance(weather.rainfall(@beat), intakes(@leaves), @sandbags, @pump)
     @total_pumped += @flood.pumped
   }
@@ -240,15 +240,31 @@ pub fn Shift.advance(edit self) {
 
   // The sweep follows the beat, so a listener still hears the last one.
   if @beat == shift_beats {
-    @leaves = [0; town.grate_count]
-    @barrow += @sandbags.size
-    @sandbags.clear()
-    @pump = none
+    sweep(edit @leaves, edit @sandbags, edit @barrow, edit @pump)
     @listening_at = none
     @damage_at_sweep = @flood.cellars.sum()
   }
 
   if @has_settled { @notebook = Notebook.complete(@flood.network) }
+}
+
+fn blow_leaves(edit wind: Rng, edit leaves: LeavesByGrate) {
+  if wind.below(beats_per_gust) != 0 { return }
+  grate = wind.below(town.grate_count)
+  if leaves[grate] < max_leaves { leaves[grate] += 1 }
+}
+
+// The day crew clears every grate, and puts the sandbags and the pump back on the barrow.
+fn sweep(
+  edit leaves: LeavesByGrate,
+  edit sandbags: List<Tile>,
+  edit barrow: Size,
+  edit pump: Pump?,
+) {
+  leaves = [0; town.grate_count]
+  barrow += sandbags.size
+  sandbags.clear()
+  pump = none
 }
 
 pub fn Shift.is_ready(self) -> Bool { @beat >= @busy_until and not @is_swept() }
