@@ -46,14 +46,17 @@ fn lies_along(points: [Point], others: [Point]) -> Bool {
   })
 }
 
-fn blank_town() -> Frame { palette.blank_frame(2 * town.width, town.height) }
+fn on_blank_town(lines: [Line]) -> Frame {
+  var frame = palette.blank_frame(2 * town.width, town.height)
+  draw(edit frame, lines, (_, _) => false)
+  frame
+}
 
 test "a grate's dotted line follows its water all the way to the river, and goes nowhere else" {
   shift = shift_knowing_all(Shift.new(u32(each(0..4))))
   network = shift.flood.network
   for grate in 0..town.grate_count {
-    var frame = blank_town()
-    draw_route(edit frame, shift, grate)
+    frame = on_blank_town(route_lines(shift.notebook, grate))
     (drawn, route) = (dotted_points(frame), true_route(network, grate))
     expect lies_along(route, drawn) and lies_along(drawn, route)
   }
@@ -62,10 +65,9 @@ test "a grate's dotted line follows its water all the way to the river, and goes
 test "the whole map has every grate's route, and nothing else" {
   shift = shift_knowing_all(Shift.new(u32(each(0..4))))
   network = shift.flood.network
-  var frame = blank_town(), routes = List<Point>()
-  draw_all(edit frame, shift)
+  var routes = List<Point>()
   for grate in 0..town.grate_count { routes.append(true_route(network, grate)) }
-  drawn = dotted_points(frame)
+  drawn = dotted_points(on_blank_town(all_lines(shift.notebook)))
   expect lies_along(routes, drawn) and lies_along(drawn, routes)
 }
 

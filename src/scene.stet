@@ -19,20 +19,19 @@ pub const pump_style = ink(palette.night, palette.foam, bold: true)
 // Which of the known pipes are drawn. The route is that of the grate that the worker is at.
 pub type Overlay = no_pipes | route | all_pipes
 
+// The layers go from the bottom up, so each covers those before it.
 pub fn draw(shift: Shift, signs: flood.Signs, overlay: Overlay) -> Frame {
   var frame = Frame.new((columns, rows))
   for tile in 0..town.tile_count { draw_tile(edit frame, shift, tile) }
-  if overlay == :all_pipes {
-    pipe_map.draw_all(edit frame, shift)
-  } else if overlay == :route and shift.grate_in_reach() is some(grate) {
-    pipe_map.draw_route(edit frame, shift, grate)
+
+  landmarks = landmarks_of(shift, signs)
+  draw_pipes(edit frame, shift, overlay, landmarks)
+  for mark in landmarks { frame.put(mark.column, mark.row, mark.text, mark.style) }
+
+  for cover, strain in signs.strains {
+    if strain == :bursting { draw_spray(edit frame, shift, cover) }
   }
 
-  // The pipes pass under the names and the houses, and not even a cover's spray hides a cellar.
-  draw_street_names(edit frame)
-  for house in 0..town.house_count { draw_house(edit frame, shift, house) }
-  for grate in 0..town.grate_count { draw_grate(edit frame, shift, grate) }
-  for cover, strain in signs.strains { draw_cover(edit frame, shift, cover, strain) }
   for house in 0..town.house_count { draw_cellar(edit frame, shift, house) }
   for tile in shift.sandbags {
     put(edit frame, tile, sandbag, ink(palette.mulch, palette.sand))
@@ -61,7 +60,7 @@ fn draw_tile(edit frame: Frame, shift: Shift, tile: Tile) {
   depth = shift.flood.streets[tile]
   (text, style) = if depth >= pond_depth {
     pond_look(shift, tile)
-  } else if depth >= stream_depth and slope(tile) is some(direction) {
+  } else if depth >= stream_depth and slopes[tile] is some(direction) {
     stream_look(shift, tile, direction)
   } else {
     dry_look(shift, tile)
@@ -89,7 +88,7 @@ fn stream_look(shift: Shift, tile: Tile, direction: Direction) -> (Str, Style) {
 
 fn dry_look(shift: Shift, tile: Tile) -> (Str, Style) {
   match town.terrain[tile] {
-    :street | :lane => (slope(tile).map(arrow) else "  ", ink(palette.road_paint, palette.asphalt))
+    :street | :lane => (slopes[tile].map(arrow) else "  ", ink(palette.road_paint, palette.asphalt))
     :park => (if speckle(tile) % 3 == 0 { "\" " } else { " ." }, ink(palette.sprout, palette.grass))
     :lot => ("╷ ", ink(palette.faint, palette.concrete))
     :gate => (gate, ink(palette.chalk, palette.concrete))
@@ -118,7 +117,9 @@ fn fence_mark(tile: Tile) -> Str? {
   if town.terrain[tile + town.width] == :street { "▁▁" } else { none }
 }
 
-// Which way is downhill, or none on level ground.
+// Which way is downhill from each tile, or none on level ground.
+const slopes: List<Direction?> = List.filled_by(town.tile_count, tile => slope(tile))
+
 fn slope(tile: Tile) -> Direction? {
   if not town.terrain[tile] is :street | :lane { return none }
   Direction.all.first_where(direction => {
@@ -133,35 +134,54 @@ table arrow(direction: Direction) -> Str {
   :right => " ›"
 }
 
+// Something that the pipes pass under, and that their arrows keep clear of.
+data Landmark { column: Int, row: Int, text: Text, style: Style }
+
+fn landmark_on(tile: Tile, take text: Text, style: Style) -> Landmark {
+  Landmark { column: town.column_of(tile) * 2, row: town.row_of(tile), text, style }
+}
+
+fn Landmark.covers(self, column: Int, row: Int) -> Bool {
+  row == @row and @column <= column < @column + @text.char_count()
+}
+
 // Each name goes just below its street, where no lane or basin is in the way.
 const name_places = [(15, 3), (14, 8), (17, 13), (30, 18)]
 
-fn draw_street_names(edit frame: Frame) {
+// The streets' names, the houses with their warnings, the grates and the covers.
+fn landmarks_of(shift: Shift, signs: flood.Signs) -> List<Landmark> {
+  var landmarks = List<Landmark>()
   for terrace, (column, row) in name_places {
-    frame.put(column, row, town.street_names[terrace], ink(palette.faint, palette.garden))
+    text = town.street_names[terrace]
+    landmarks.push(Landmark { column, row, text, style: ink(palette.faint, palette.garden) })
   }
+
+  for doorstep in town.doorsteps { add_house(edit landmarks, shift, doorstep) }
+  for grate in 0..town.grate_count { landmarks.push(grate_landmark(shift, grate)) }
+  for cover, strain in signs.strains { landmarks.push(cover_landmark(shift, cover, strain)) }
+  landmarks
 }
 
-// Whether a house or its warning, a grate, a cover or a street's name is drawn over this cell.
-pub fn hides_pipes(shift: Shift, column: Int, row: Int) -> Bool {
-  tile = town.tile_at(column / 2, row)
-  if shift.flood.endangers(tile) { return true }
-  if town.terrain[tile] is :roof | :door | :window or town.is_ironwork(tile) { return true }
-  for terrace, (start, name_row) in name_places {
-    if row == name_row and start <= column < start + town.street_names[terrace].size { return true }
+fn draw_pipes(edit frame: Frame, shift: Shift, overlay: Overlay, landmarks: [Landmark]) {
+  lines = match overlay {
+    :no_pipes => return
+    :route => pipe_map.route_lines(shift.notebook, shift.grate_in_reach() else return)
+    :all_pipes => pipe_map.all_lines(shift.notebook)
   }
 
-  false
+  pipe_map.draw(edit frame, lines, (column, row) => landmarks.any(mark => mark.covers(column, row)))
 }
 
 // A house that's in danger has two warnings: deep water on its doorstep, and a flashing roof.
-fn draw_house(edit frame: Frame, shift: Shift, house: Size) {
-  doorstep = town.doorsteps[house]
+fn add_house(edit landmarks: List<Landmark>, shift: Shift, doorstep: Tile) {
   is_in_danger = shift.flood.endangers(doorstep)
-  if is_in_danger { put(edit frame, doorstep, deep_water, deep_water_style) }
+  if is_in_danger {
+    landmarks.push(landmark_on(doorstep, deep_water, deep_water_style))
+  }
+
   roof = if is_in_danger and shift.beat % 4 < 2 { palette.alarm } else { palette.roof }
-  put(edit frame, doorstep - 2 * town.width, "▟██▙", ink(roof, palette.garden))
-  put(edit frame, doorstep - town.width, "▐∩□▌", ink(palette.plaster, palette.garden))
+  landmarks.push(landmark_on(doorstep - 2 * town.width, "▟██▙", ink(roof, palette.garden)))
+  landmarks.push(landmark_on(doorstep - town.width, "▐∩□▌", ink(palette.plaster, palette.garden)))
 }
 
 // A wet cellar shows as a gauge in place of the door.
@@ -175,9 +195,9 @@ fn draw_cellar(edit frame: Frame, shift: Shift, house: Size) {
   }
 }
 
-fn draw_grate(edit frame: Frame, shift: Shift, grate: town.GrateId) {
+fn grate_landmark(shift: Shift, grate: town.GrateId) -> Landmark {
   (mark, style) = grate_look(shift.leaves[grate])
-  put(edit frame, town.grates[grate].tile, "{mark}{town.grate_label(grate)}", style)
+  landmark_on(town.grates[grate].tile, "{mark}{town.grate_label(grate)}", style)
 }
 
 pub table grate_look(leaves: Leaves) -> (Str, Style) {
@@ -187,19 +207,16 @@ pub table grate_look(leaves: Leaves) -> (Str, Style) {
   3 => ("▓", ink(palette.leaf, palette.mulch, bold: true))
 }
 
-fn draw_cover(edit frame: Frame, shift: Shift, cover: town.CoverId, strain: flood.Strain) {
+fn cover_landmark(shift: Shift, cover: town.CoverId, strain: flood.Strain) -> Landmark {
+  text = "{cover_mark(strain, shift.beat)}{town.cover_label(cover)}"
+  landmark_on(town.covers[cover], text, cover_style(strain))
+}
+
+fn draw_spray(edit frame: Frame, shift: Shift, cover: town.CoverId) {
   tile = town.covers[cover]
-  put(
-    edit frame,
-    tile,
-    "{cover_mark(strain, shift.beat)}{town.cover_label(cover)}",
-    cover_style(strain),
-  )
-  if strain == :bursting {
-    spray = if shift.beat % 2 == 0 { "°║°" } else { "\\║/" }
-    style = ink(palette.foam, palette.garden, bold: true)
-    frame.put(town.column_of(tile) * 2 - 1, town.row_of(tile) - 1, spray, style)
-  }
+  spray = if shift.beat % 2 == 0 { "°║°" } else { "\\║/" }
+  style = ink(palette.foam, palette.garden, bold: true)
+  frame.put(town.column_of(tile) * 2 - 1, town.row_of(tile) - 1, spray, style)
 }
 
 // The pump bears the number of its hose's manhole, and is ringed if it stands on a sandbag. What it
