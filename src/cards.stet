@@ -36,14 +36,14 @@ const keys = [
 
 fn legend() -> List<(Text, Style, Text)> {
   [
-    (" @", ink(palette.night, palette.vest, bold: true), "you"),
+    (" {scene.worker}", scene.worker_style, "you"),
     grate_entry(0, "a clear grate"),
     grate_entry(3, "a choked one, which water runs past"),
     cover_entry(:quiet, "a manhole cover: listen here"),
     cover_entry(:rattling, "rattling: watch it for clues"),
     cover_entry(:bursting, "burst"),
-    (scene.gate, ink(palette.chalk, palette.concrete), "the gate of a park or a parking lot"),
-    (scene.sandbag, ink(palette.mulch, palette.sand), "a sandbag"),
+    (scene.gate, scene.gate_style, "the gate of a park or a parking lot"),
+    (scene.sandbag, scene.sandbag_style, "a sandbag"),
     ("P1", scene.pump_style, "the pump, with its hose in manhole 1"),
     (scene.deep_water, scene.deep_water_style, "too deep for doors, or a full park"),
   ]

@@ -10,8 +10,13 @@ import ./town { Direction, Tile }
 pub const columns = town.width * 2
 pub const rows = town.height
 
+// The briefing's legend shows these too.
+pub const worker = "@"
+pub const worker_style = ink(palette.night, palette.vest, bold: true)
 pub const gate = "=="
+pub const gate_style = ink(palette.chalk, palette.concrete)
 pub const sandbag = "()"
+pub const sandbag_style = ink(palette.mulch, palette.sand)
 pub const deep_water = "≈≈"
 pub const deep_water_style = ink(palette.foam, palette.deep)
 pub const pump_style = ink(palette.night, palette.foam, bold: true)
@@ -33,12 +38,9 @@ pub fn draw(shift: Shift, signs: flood.Signs, overlay: Overlay) -> Frame {
   }
 
   for house in 0..town.house_count { draw_cellar(edit frame, shift, house) }
-  for tile in shift.sandbags {
-    put(edit frame, tile, sandbag, ink(palette.mulch, palette.sand))
-  }
-
+  for tile in shift.sandbags { put(edit frame, tile, sandbag, sandbag_style) }
   if shift.pump is some(pump) { draw_pump(edit frame, shift, pump) }
-  put(edit frame, shift.worker, "@", ink(palette.night, palette.vest, bold: true))
+  put(edit frame, shift.worker, worker, worker_style)
   frame
 }
 
@@ -91,7 +93,7 @@ fn dry_look(shift: Shift, tile: Tile) -> (Str, Style) {
     :street | :lane => (slopes[tile].map(arrow) else "  ", ink(palette.road_paint, palette.asphalt))
     :park => (if speckle(tile) % 3 == 0 { "\" " } else { " ." }, ink(palette.sprout, palette.grass))
     :lot => ("╷ ", ink(palette.faint, palette.concrete))
-    :gate => (gate, ink(palette.chalk, palette.concrete))
+    :gate => (gate, gate_style)
     :tree => ("♣ ", ink(palette.foliage[speckle(tile) % 3], palette.garden))
     :garden | :roof | :door | :window =>
       (raindrop(shift, tile), ink(palette.shallow, palette.garden))
