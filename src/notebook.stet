@@ -1,5 +1,6 @@
-// What the worker has found out about the pipes. The screen takes all that it says about them from
-// here, and not from the network.
+// What the worker has found out about the pipes. The screen takes where they run and what they
+// carry from here. It reads the pipes themselves only for their `Signs`, which anyone can see, and
+// in `words.describe_sound`, for how full the one is that the worker is listening to.
 import ./flood { Flood }
 import ./network { Network, Outlet }
 import ./town { CoverId, GrateId, Tile }

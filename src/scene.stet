@@ -71,6 +71,7 @@ fn draw_tile(edit frame: Frame, shift: Shift, tile: Tile) {
   put(edit frame, tile, fence_mark(tile) else text, style)
 }
 
+// A street's water looks deep once it has to be waded. A doorstep also has its house's warning.
 fn pond_look(shift: Shift, tile: Tile) -> (Str, Style) {
   depth = shift.flood.streets[tile]
   ripples = (speckle(tile) + shift.beat / 3) % 2 == 0
@@ -175,6 +176,8 @@ fn draw_pipes(edit frame: Frame, shift: Shift, overlay: Overlay, landmarks: [Lan
 }
 
 // A house that's in danger has two warnings: deep water on its doorstep, and a flashing roof.
+// The first is meant to start one unit sooner than `pond_look`'s deep water, since a cellar that's
+// filling holds its doorstep level with the sill. It's a landmark so that no pipe hides it.
 fn add_house(edit landmarks: List<Landmark>, shift: Shift, doorstep: Tile) {
   is_in_danger = shift.flood.endangers(doorstep)
   if is_in_danger {
