@@ -89,7 +89,7 @@ The report comes when the water has stopped moving. It judges your cellars again
 - **The news of a burst:** that it names everything that the notebook could blame (the proofs alone would allow it to name nothing), how the blame is put into words, and when it takes the line from other news.
 - **The report:** the figures for the storm with nobody at work, and the verdicts below five stars.
 - **The screen and the keys:** what each key does, how fast the storm runs, that speed and pauses don't change its result, and that what's drawn is right, including how much is stored. So are how long a refusal stays up, and that no mark has its background's color, with 16 colors or 256. The proof about hidden pipes stops at the 80 by 24 picture, before it's put on the terminal.
-- **The balance.** In src/balance.tests, scripted players show over 100 storms that storing the rain and letting it down lets in, on average, at most half as much as raking everything, and at most two thirds as much as never letting it down. They also show that knowing the pipes pays: the player who listens for the culvert and pumps into it lets in about 730 units, against 1,230 for guessing the manhole and 1,420 for never pumping. Even without the pump, every cellar can be kept dry in a few storms, such as 286 and 726.
+- **The balance.** In src/balance.tests, scripted players show over 100 storms that storing the rain and letting it down lets in, on average, at most half as much as raking everything, and at most two thirds as much as never letting it down. They also show that knowing the pipes pays: the player who listens for the culvert and pumps into it lets in at most three quarters as much as one who guesses the manhole, and at most two thirds as much as one who never pumps. That file has the measured figures. Even without the pump, every cellar can be kept dry in a few storms, such as 286 and 726.
 
 The proofs don't rule out a crash or a hang. Indexes and arithmetic that the compiler can't prove safe are checked at run time, and so is the rule that a busy worker takes no order.
 

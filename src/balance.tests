@@ -23,6 +23,9 @@ type Pumping = not_at_all | into(CoverId) | into_culvert
 
 const beats_to_think = 5
 const last_cloudburst_ends = 1210
+
+// The columns and rows where a storing player lays the four sandbags. Each is in a lane just below
+// a gate, and turns the water into that park or parking lot.
 const dams = [(6, 4), (21, 4), (16, 9), (6, 14)]
 
 // For each tile, the way to step to get to the goal soonest.
@@ -170,6 +173,19 @@ fn mean_damage(habit: Habit, storms: Size) -> Int {
   List.filled_by(storms, seed => damage(habit, seed)).sum() / storms
 }
 
+// What each player was measured to let into the cellars, on average over storms 0 to 99. The last
+// two also let down.
+table Measured      | units: Int {
+  raking            | 2960
+  hoarding          | 2630
+  letting_down      | 1420
+  guessing_the_hose | 1230
+  using_the_culvert | 730
+}
+
+// The figures are rough, since they depend on the order of the jobs.
+fn is_about(mean: Int, measured: Measured) -> Bool { (mean - measured.units).abs() <= 50 }
+
 test "over many storms, each better habit lets less into the cellars" {
   set_time_limit(120s)
   means = Habit.all.map(habit => mean_damage(habit, 16))
@@ -198,11 +214,8 @@ test "on average, letting down lets in at most half as much as raking, and two t
   hoarded = mean_damage(:hoard, 100)
   raked = mean_damage(:rake_everything, 100)
   expect 2 * let_down <= raked and 3 * let_down <= 2 * hoarded
-
-  // These figures are rough, since they depend on the order of the jobs.
-  for (mean, about) in [(let_down, 1400), (hoarded, 2700), (raked, 3000)] {
-    expect (mean - about).abs() <= about / 20
-  }
+  expect is_about(let_down, :letting_down)
+  expect is_about(hoarded, :hoarding) and is_about(raked, :raking)
 }
 
 test "on average, finding the culvert lets in at most 3/4 as much as guessing, and 2/3 of not pumping" {
@@ -215,10 +228,8 @@ test "on average, finding the culvert lets in at most 3/4 as much as guessing, a
 
   unpumped = 100 * mean_damage(:let_down, 100)
   expect 4 * found <= 3 * guessed and 3 * found <= 2 * unpumped
-
-  for (total, about) in [(found, 670), (guessed, 1140), (unpumped, 1350)] {
-    expect (total / 100 - about).abs() <= about / 6
-  }
+  expect is_about(unpumped / 100, :letting_down)
+  expect is_about(found / 100, :using_the_culvert) and is_about(guessed / 100, :guessing_the_hose)
 }
 
 test "in some storms, every cellar can be kept dry" {
